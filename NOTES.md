@@ -1,0 +1,17 @@
+# Notes
+
+## Open questions about the spec
+- **What does a fill write?** SPEC.md doesn't say. Here it repeats one value across a range, as
+  `memset` does, and each repetition counts as a write of its own. So half of one repetition and
+  half of another never make a whole value.
+- **Is an erased cell different from one that was never written?** Here it isn't. Both are gaps.
+- **What does copying a gap do?** Here it makes a gap at the destination.
+
+## Rules that must always hold
+1. A read's pieces cover the range that I asked for exactly, in order, and say what each cell holds.
+2. I'm told that a value is whole only if all of its cells come from one write and are in order.
+   Two writes of equal values are still two writes.
+3. Fragments that come back together in their original order are the whole value again.
+4. A copy behaves as though its source had been read first, however the two ranges overlap.
+5. A write, a fill, a copy or an erase changes all the cells in its range, and no others.
+6. A call that's refused changes nothing, and no offset or size makes the package crash or wrap.
