@@ -8,7 +8,7 @@ import sorted { SortedMap }
 
 // One call that stored a value. All the runs that come from it share it, and the value is dropped
 // with the last of them.
-pub data Write<T: Owned> { number: Int, value: T, width: Int }
+pub data Write<T: Owned> { number: Int, stored: T, width: Int }
 
 // Neighboring cells that hold consecutive cells of one write. `position` says which of the write's
 // cells is at `first`.

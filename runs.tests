@@ -1,5 +1,5 @@
 fn run_of(first: Int, last: Int, number: Int, position: Int = 0) -> Run<Text> {
-  Run { first, last, write: Frozen.of(Write<Text> { number, value: "x", width: 8 }), position }
+  Run { first, last, write: Frozen.of(Write<Text> { number, stored: "x", width: 8 }), position }
 }
 
 // Lists each run's first cell, last cell and position.

@@ -1,0 +1,103 @@
+const lowest = Int.min_value()
+const highest = Int.max_value()
+
+// Describes a read, as in "a[0..2] gap(2) b[0..4]".
+fn shown(row: Row<Text>, offset: Int, size: Int) -> Text {
+  match row.read(offset, size) {
+    :whole(value) => "whole {value}"
+    :pieces(pieces) => pieces.map(shown_piece).join(" ")
+  }
+}
+
+fn shown_piece(piece: Piece<Text>) -> Text {
+  fragment = piece.fragment else return "gap({piece.size})"
+  "{fragment.value}[{fragment.start}..{fragment.start + piece.size}]"
+}
+
+// A row whose cells 0 to 7 hold the value "a".
+fn row_with_a() -> Row<Text> {
+  var row = Row<Text>.new()
+  row.write(0, 8, "a")
+  row
+}
+
+test "a new row is one gap" { expect shown(Row<Text>.new(), -5, 100) == "gap(100)" }
+
+test "a value is whole only when the range is exactly its cells" {
+  row = row_with_a()
+  expect shown(row, 0, 8) == "whole a"
+  expect shown(row, 0, 7) == "a[0..7]"
+  expect shown(row, 1, 8) == "a[1..8] gap(1)"
+  expect shown(row, -1, 10) == "gap(1) a[0..8] gap(1)"
+}
+
+test "a piece of a longer range says whether it's a whole value" {
+  var row = row_with_a()
+  row.write(8, 4, "b")
+  :pieces(pieces) = row.read(-2, 12) else panic("that range isn't one value")
+  expect pieces.map(piece => piece.offset) == [-2, 0, 8]
+  expect pieces[0].whole() is none and pieces[1].whole() == "a" and pieces[2].whole() is none
+}
+
+test "overwriting two cells leaves the fragments around them" {
+  var row = row_with_a()
+  row.write(2, 2, "b")
+  expect shown(row, 0, 8) == "a[0..2] b[0..2] a[4..8]"
+  expect shown(row, 2, 2) == "whole b"
+}
+
+test "an erased range is one gap with the gaps beside it" {
+  var row = row_with_a()
+  row.erase(6, 4)
+  expect shown(row, 0, 12) == "a[0..6] gap(6)"
+}
+
+test "fragments of two writes of equal values don't make a whole" {
+  var row = row_with_a()
+  row.write(4, 8, "a")
+  expect shown(row, 0, 8) == "a[0..4] a[0..4]"
+}
+
+test "an empty range has no pieces, and erasing it does nothing" {
+  var row = row_with_a()
+  row.erase(each(4, lowest, highest), 0)
+  expect shown(row, 4, 0) == "" and shown(row, 0, 8) == "whole a"
+}
+
+test "the lowest and highest cells can be used" {
+  var row = Row<Text>.new()
+  row.write(lowest, highest, "low")
+  row.write(1, highest, "high")
+  expect shown(row, lowest, highest) == "whole low" and shown(row, 1, highest) == "whole high"
+  expect shown(row, -2, 4) == "low[{highest - 1}..{highest}] gap(2) high[0..1]"
+
+  row.erase(lowest, 1)
+  row.erase(highest, 1)
+  expect shown(row, lowest, 2) == "gap(1) low[1..2]"
+  expect shown(row, highest - 1, 2) == "high[{highest - 2}..{highest - 1}] gap(1)"
+}
+
+test "a bad range is refused, and changes nothing" {
+  var row = row_with_a()
+  expect row.write(2, 0, "b") fails :bad_width(0)
+  expect row.write(2, highest, "b") fails :past_end(2, highest)
+  expect row.erase(2, -1) fails :negative_size(-1)
+  expect row.erase(2, highest) fails :past_end(2, highest)
+  expect row.read(0, lowest) fails :negative_size(lowest)
+  expect row.read(highest, 2) fails :past_end(highest, 2)
+  expect shown(row, 0, 8) == "whole a"
+}
+
+test "an error says what was wrong" {
+  expect "{RangeError.negative_size(-1)}" == "a range can't have -1 cells"
+  expect "{RangeError.bad_width(0)}" == "a value can't be 0 cells wide"
+  expect "{RangeError.past_end(7, 9)}" == "9 cells from offset 7 go past the end of the row"
+}
+
+unique type Ticket { seat: Int }
+
+test "a value needn't be copyable" {
+  var row = Row<Ticket>.new()
+  row.write(0, 4, Ticket { seat: 7 })
+  expect row.read(0, 4) is :whole(ticket) and ticket.seat == 7
+}
