@@ -54,6 +54,14 @@ pub fn Row.write(edit self, offset: Int, width: Int, take value: T) fails RangeE
   @runs.add(Run { first: offset, last, write, position: 0 })
 }
 
+// Makes the `size` cells from `target` on hold what those from `source` on hold now, gaps included.
+// The two ranges may overlap.
+pub fn Row.copy_range(edit self, source: Int, target: Int, size: Int) fails RangeError {
+  last = last_cell(source, size) else return
+  _ = last_cell(target, size)
+  @runs.copy_range(source, last, target)
+}
+
 // Turns a range into a gap, as if it had never been written.
 pub fn Row.erase(edit self, offset: Int, size: Int) fails RangeError {
   last = last_cell(offset, size) else return

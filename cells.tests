@@ -58,8 +58,67 @@ test "fragments of two writes of equal values don't make a whole" {
   expect shown(row, 0, 8) == "a[0..4] a[0..4]"
 }
 
-test "an empty range has no pieces, and erasing it does nothing" {
+test "fragments that come back together in order are whole again" {
   var row = row_with_a()
+  row.copy_range(2, 100, 2)
+  row.write(2, 2, "b")
+  row.copy_range(0, 20, 8)
+  expect shown(row, 20, 8) == "a[0..2] b[0..2] a[4..8]"
+
+  row.copy_range(100, 22, 2)
+  expect shown(row, 20, 8) == "whole a"
+}
+
+test "a value can be copied a cell at a time, in any order" {
+  var row = row_with_a()
+  for cell in [5, 0, 7, 2, 1, 6, 4] { row.copy_range(cell, 20 + cell, 1) }
+  expect shown(row, 20, 8) == "a[0..3] gap(1) a[4..8]"
+
+  row.copy_range(3, 23, 1)
+  expect shown(row, 20, 8) == "whole a"
+}
+
+test "a value's halves in the wrong order aren't whole" {
+  var row = row_with_a()
+  row.copy_range(0, 8, 4)
+  expect shown(row, 4, 8) == "a[4..8] a[0..4]"
+}
+
+test "halves of two equal values aren't whole, even though they line up" {
+  var row = row_with_a()
+  row.write(8, 8, "a")
+  row.copy_range(12, 4, 4)
+  expect shown(row, 0, 8) == "a[0..4] a[4..8]"
+}
+
+test "an overlapping copy reads its source first" {
+  var up = row_with_a(), down = row_with_a(), same = row_with_a()
+  up.copy_range(0, 3, 8)
+  expect shown(up, 0, 11) == "a[0..3] a[0..8]"
+  down.copy_range(0, -3, 8)
+  expect shown(down, -3, 11) == "a[0..8] a[5..8]"
+  same.copy_range(2, 2, 4)
+  expect shown(same, 0, 8) == "whole a"
+}
+
+test "copying a gap makes a gap" {
+  var row = row_with_a()
+  row.copy_range(7, 2, 3)
+  expect shown(row, 0, 8) == "a[0..2] a[7..8] gap(2) a[5..8]"
+}
+
+test "a copy can go from one end of the row to the other" {
+  var row = Row<Text>.new()
+  row.write(lowest, 8, "a")
+  row.copy_range(lowest, highest - 7, 8)
+  row.erase(lowest, 8)
+  row.copy_range(highest - 7, lowest, 8)
+  expect shown(row, highest - 7, 8) == "whole a" and shown(row, lowest, 8) == "whole a"
+}
+
+test "an empty range has no pieces, and changing it does nothing" {
+  var row = row_with_a()
+  row.copy_range(each(0, lowest, highest), 4, 0)
   row.erase(each(4, lowest, highest), 0)
   expect shown(row, 4, 0) == "" and shown(row, 0, 8) == "whole a"
 }
@@ -83,6 +142,9 @@ test "a bad range is refused, and changes nothing" {
   expect row.write(2, highest, "b") fails :past_end(2, highest)
   expect row.erase(2, -1) fails :negative_size(-1)
   expect row.erase(2, highest) fails :past_end(2, highest)
+  expect row.copy_range(0, 2, -1) fails :negative_size(-1)
+  expect row.copy_range(highest, 0, 2) fails :past_end(highest, 2)
+  expect row.copy_range(0, highest, 2) fails :past_end(highest, 2)
   expect row.read(0, lowest) fails :negative_size(lowest)
   expect row.read(highest, 2) fails :past_end(highest, 2)
   expect shown(row, 0, 8) == "whole a"
@@ -99,5 +161,6 @@ unique type Ticket { seat: Int }
 test "a value needn't be copyable" {
   var row = Row<Ticket>.new()
   row.write(0, 4, Ticket { seat: 7 })
-  expect row.read(0, 4) is :whole(ticket) and ticket.seat == 7
+  row.copy_range(0, 10, 4)
+  expect row.read(10, 4) is :whole(ticket) and ticket.seat == 7
 }

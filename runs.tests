@@ -27,3 +27,12 @@ test "a search finds a run only if it overlaps the range" {
   expect runs.first_in(0, 9) is none and runs.first_in(18, 30) is none
   expect runs.first_in(0, 10)?.first == 10 and runs.first_in(17, 30)?.first == 10
 }
+
+test "a copy that fills a hole in a run leaves a single run" {
+  var runs = Runs<Text>.new()
+  runs.add(run_of(0, 1, 0))
+  runs.add(run_of(4, 7, 0, position: 4))
+  runs.add(run_of(20, 21, 0, position: 2))
+  runs.copy_range(20, 21, 2)
+  expect layout(runs) == [(0, 7, 0), (20, 21, 2)]
+}
