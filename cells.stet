@@ -25,8 +25,8 @@ pub data Piece<T: Owned> { offset: Int, size: Int, fragment: Fragment<T>? }
 pub data Fragment<T: Owned> { value: read T, width: Int, start: Int, origin: Origin }
 
 // Says which write a fragment came from, since two writes may store equal values. A row numbers its
-// writes from 0.
-pub data Origin { write: Int }
+// writes and fills from 0, and each fill numbers its repetitions from 0.
+pub data Origin { write: Int, repetition: Int }
 
 pub type RangeError = negative_size(Int) | bad_width(Int) | past_end(Int, Int)
 
@@ -45,8 +45,14 @@ pub fn Row.new() -> Row<T> { Row { runs: Runs.new(), write_count: 0 } }
 
 // Stores a value in the `width` cells from `offset` on.
 pub fn Row.write(edit self, offset: Int, width: Int, take value: T) fails RangeError {
+  @fill(offset, width, value, width)
+}
+
+// Repeats a value that's `width` cells wide across a range, and cuts the last repetition short if
+// it doesn't fit. Each repetition counts as a separate write, but the value is stored only once.
+pub fn Row.fill(edit self, offset: Int, size: Int, take value: T, width: Int = 1) fails RangeError {
   if width < 1 { fail RangeError.bad_width(width) }
-  last = last_cell(offset, width) else return
+  last = last_cell(offset, size) else return
 
   write = Frozen.of(Write { number: @write_count, stored: value, width })
   @write_count += 1
@@ -84,6 +90,12 @@ pub fn Row.read(self, offset: Int, size: Int) -> Reading<T> fails RangeError {
   :pieces(pieces)
 }
 
+// Returns the first of a range's pieces, or none if the range is empty. Use it to step through a
+// range that has too many pieces to list, as a large fill does.
+pub fn Row.first_piece(self, offset: Int, size: Int) -> Piece<T>? fails RangeError {
+  @piece_from(offset, try last_cell(offset, size))
+}
+
 // Returns the value if this piece is all of it, as a piece of a longer range may be.
 pub fn Piece.whole(self) -> read T? {
   fragment = try @fragment
@@ -98,12 +110,14 @@ fn Row.piece_from(self, first: Int, last: Int) -> Piece<T> {
     return Piece { offset: first, size: run.first - first, fragment: none }
   }
 
-  start = run.position + (first - run.first)
-  origin = Origin { write: run.write.number }
+  width = run.write.width
+  position = run.position + (first - run.first)
+  start = position % width
+  origin = Origin { write: run.write.number, repetition: position / width }
   Piece {
     offset: first,
-    size: min(run.last, last) - first + 1,
-    fragment: Fragment { value: run.write.stored, width: run.write.width, start, origin },
+    size: min(min(run.last, last) - first + 1, width - start),
+    fragment: Fragment { value: run.write.stored, width, start, origin },
   }
 }
 

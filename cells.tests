@@ -116,8 +116,44 @@ test "a copy can go from one end of the row to the other" {
   expect shown(row, highest - 7, 8) == "whole a" and shown(row, lowest, 8) == "whole a"
 }
 
+test "a fill puts a whole value in each cell" {
+  var row = row_with_a()
+  row.fill(2, 3, "z")
+  expect shown(row, 0, 8) == "a[0..2] z[0..1] z[0..1] z[0..1] a[5..8]"
+  expect shown(row, 3, 1) == "whole z"
+}
+
+test "a fill repeats a wide value, and cuts the last one short" {
+  var row = Row<Text>.new()
+  row.fill(1, 10, "z", width: 4)
+  expect shown(row, 0, 12) == "gap(1) z[0..4] z[0..4] z[0..2] gap(1)"
+  expect shown(row, 5, 4) == "whole z" and shown(row, 3, 4) == "z[2..4] z[0..2]"
+}
+
+test "halves of two repetitions aren't whole, but halves of one are" {
+  var row = Row<Text>.new()
+  row.fill(0, 8, "z", width: 4)
+  row.copy_range(0, 20, 2)
+  row.copy_range(6, 22, 2)
+  expect shown(row, 20, 4) == "z[0..2] z[2..4]"
+
+  row.copy_range(2, 22, 2)
+  expect shown(row, 20, 4) == "whole z"
+}
+
+test "a huge fill can be copied, and read a piece at a time" {
+  var row = Row<Text>.new()
+  row.fill(lowest, highest, "z", width: 8)
+  row.copy_range(lowest + 3, 0, highest)
+  piece = try row.first_piece(0, highest)
+  expect shown_piece(piece) == "z[3..8]"
+  expect shown(row, 5 + (1 << 62), 8) == "whole z"
+}
+
 test "an empty range has no pieces, and changing it does nothing" {
   var row = row_with_a()
+  row.fill(4, 0, "z")
+  expect row.first_piece(4, 0) is none
   row.copy_range(each(0, lowest, highest), 4, 0)
   row.erase(each(4, lowest, highest), 0)
   expect shown(row, 4, 0) == "" and shown(row, 0, 8) == "whole a"
@@ -140,6 +176,10 @@ test "a bad range is refused, and changes nothing" {
   var row = row_with_a()
   expect row.write(2, 0, "b") fails :bad_width(0)
   expect row.write(2, highest, "b") fails :past_end(2, highest)
+  expect row.fill(2, 4, "b", width: -1) fails :bad_width(-1)
+  expect row.fill(2, -4, "b") fails :negative_size(-4)
+  expect row.fill(2, highest, "b") fails :past_end(2, highest)
+  expect row.first_piece(highest, 2) fails :past_end(highest, 2)
   expect row.erase(2, -1) fails :negative_size(-1)
   expect row.erase(2, highest) fails :past_end(2, highest)
   expect row.copy_range(0, 2, -1) fails :negative_size(-1)

@@ -6,8 +6,8 @@
 
 import sorted { SortedMap }
 
-// One call that stored a value. All the runs that come from it share it, and the value is dropped
-// with the last of them.
+// One call that stored a value, which repeats every `width` cells. All the runs that come from it
+// share it, and the value is dropped with the last of them.
 pub data Write<T: Owned> { number: Int, stored: T, width: Int }
 
 // Neighboring cells that hold consecutive cells of one write. `position` says which of the write's
