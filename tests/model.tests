@@ -1,0 +1,158 @@
+// Compares a Row with a plain list that has an entry for each cell. The model is written from the
+// spec, and uses none of the package's code.
+import cells { Row }
+import random
+
+const cell_count = 24
+
+// The model's first cell is at one of these offsets, so that both ends of the row are covered.
+const bases = [-12, Int.min_value(), Int.max_value() - (cell_count - 1)]
+
+type Offset = Int where 0 <= it < cell_count
+type Width = Int where 1 <= it <= 8
+
+// With only two values, different writes often store equal ones.
+type Step =
+  | write(Offset, Width, Bool)
+  | fill(Offset, Offset, Width, Bool)
+  | copy_range(Offset, Offset, Offset)
+  | erase(Offset, Offset)
+
+data Cell { value: Bool, width: Int, index: Int, write: Int, repetition: Int }
+data ModelPiece { offset: Int, size: Int, first_cell: Cell? }
+data Model { cells: List<Cell?> = List.filled(cell_count, none), write_count: Int = 0 }
+
+fn Model.fill(edit self, offset: Int, size: Int, value: Bool, width: Int) {
+  if size == 0 { return }
+
+  var cell = Cell { value, width, index: 0, write: @write_count, repetition: 0 }
+  for at in offset..offset + size {
+    @cells[at] = cell
+    cell.index += 1
+    if cell.index == width {
+      cell = Cell { ..cell, index: 0, repetition: cell.repetition + 1 }
+    }
+  }
+
+  @write_count += 1
+}
+
+fn Model.pieces(self, offset: Int, size: Int) -> List<ModelPiece> {
+  var pieces = List<ModelPiece>()
+  for at in offset..offset + size {
+    if at > offset
+        and @cells[at] == @cells[at - 1].map(cell => Cell { ..cell, index: cell.index + 1 }) {
+      pieces[pieces.size - 1].size += 1
+    } else {
+      pieces.push(ModelPiece { offset: at, size: 1, first_cell: @cells[at] })
+    }
+  }
+
+  pieces
+}
+
+fn Model.whole(self, offset: Int, size: Int) -> Bool? {
+  first = try @cells[offset]
+  if first.width != size { return none }
+  for index in 0..size {
+    if @cells[offset + index] != (Cell { ..first, index }) { return none }
+  }
+
+  first.value
+}
+
+// Takes a step in both, with its size cut down to fit in the model.
+fn apply(step: Step, edit row: Row<Bool>, edit model: Model, base: Int) {
+  match step {
+    :write(offset, wanted, value) => {
+      width = min(wanted, cell_count - offset)
+      row.write(base + offset, width, value)
+      model.fill(offset, width, value, width)
+    }
+    :fill(offset, wanted, width, value) => {
+      size = min(wanted, cell_count - offset)
+      row.fill(base + offset, size, value, width)
+      model.fill(offset, size, value, width)
+    }
+    :copy_range(source, target, wanted) => {
+      size = min(wanted, cell_count - max(source, target))
+      row.copy_range(base + source, base + target, size)
+      before = copy model.cells
+      for i in 0..size { model.cells[target + i] = before[source + i] }
+    }
+    :erase(offset, wanted) => {
+      size = min(wanted, cell_count - offset)
+      row.erase(base + offset, size)
+      for at in offset..offset + size { model.cells[at] = none }
+    }
+  }
+}
+
+fn as_model_piece(piece: cells.Piece<Bool>, base: Int) -> ModelPiece {
+  first_cell = piece.fragment.map(fragment => Cell {
+    value: fragment.value,
+    width: fragment.width,
+    index: fragment.start,
+    write: fragment.origin.write,
+    repetition: fragment.origin.repetition,
+  })
+
+  ModelPiece { offset: piece.offset - base, size: piece.size, first_cell }
+}
+
+fn reads_agree(row: Row<Bool>, model: Model, base: Int, offset: Int, size: Int) -> Bool {
+  expected = model.pieces(offset, size)
+  first = row.first_piece(base + offset, size).map(piece => as_model_piece(piece, base))
+  if first != expected.first() { return false }
+
+  match row.read(base + offset, size) {
+    :whole(value) => model.whole(offset, size) == value
+    :pieces(pieces) => model.whole(offset, size) is none
+      and pieces.map(piece => as_model_piece(piece, base)) == expected
+  }
+}
+
+test "every read agrees with a plain list of cells" (steps: List<Step>) {
+  base = each(bases)
+  var row = Row<Bool>.new(), model = Model {}
+  for step in steps {
+    apply(step, edit row, edit model, base)
+    expect reads_agree(row, model, base, 0, cell_count)
+  }
+
+  for offset in 0..cell_count {
+    for size in 0..=cell_count - offset { expect reads_agree(row, model, base, offset, size) }
+  }
+}
+
+// Generated steps seldom bring fragments back together, so these are mostly short copies that keep
+// the alignment of the values.
+test "a long series of small copies agrees with a plain list of cells" (seed: u8) {
+  base = each(bases)
+  var rng = random.new(seed), row = Row<Bool>.new(), model = Model {}
+  for _ in 0..100 {
+    source = rng.below(cell_count)
+    aligned = rng.below(cell_count / 4) * 4
+    step: Step = match rng.below(20) {
+      0 => :write(aligned, 4, true)
+      1 => :fill(aligned, 8, 4, true)
+      2 => :erase(source, 1)
+      3 => :copy_range(source, rng.below(cell_count), rng.below(cell_count))
+      else => :copy_range(source, aligned + source % 4, 1 + rng.below(3))
+    }
+
+    apply(step, edit row, edit model, base)
+    expect reads_agree(row, model, base, 0, cell_count)
+      and reads_agree(row, model, base, aligned, 4)
+  }
+}
+
+test "a copy of a row is independent of it" (shared_steps: List<Step>, later_steps: List<Step>) {
+  var row = Row<Bool>.new(), model = Model {}
+  for step in shared_steps { apply(step, edit row, edit model, 0) }
+
+  var fork = copy row, fork_model = copy model
+  for step in later_steps { apply(step, edit fork, edit fork_model, 0) }
+  expect reads_agree(row, model, 0, 0, cell_count)
+    and reads_agree(fork, fork_model, 0, 0, cell_count)
+}
