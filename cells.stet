@@ -5,10 +5,10 @@
 
 pub module
 
-import ./runs { Run, Runs, Write }
+import ./runs { Runs }
 
 // The row never compares or copies a value, so T can be any type that holds no borrows.
-pub type Row<T: Owned> { runs: Runs<T>, write_count: Int }
+pub type Row<T: Owned> { runs: Runs<T> }
 
 // What a range holds. It borrows its values from the row.
 pub type Reading<T: Owned> =
@@ -41,7 +41,7 @@ RangeError is Shown {
 }
 
 // Returns a row in which nothing has been written.
-pub fn Row.new() -> Row<T> { Row { runs: Runs.new(), write_count: 0 } }
+pub fn Row.new() -> Row<T> { Row { runs: Runs.new() } }
 
 // Stores a value in the `width` cells from `offset` on.
 pub fn Row.write(edit self, offset: Int, width: Int, take value: T) fails RangeError {
@@ -53,11 +53,7 @@ pub fn Row.write(edit self, offset: Int, width: Int, take value: T) fails RangeE
 pub fn Row.fill(edit self, offset: Int, size: Int, take value: T, width: Int = 1) fails RangeError {
   if width < 1 { fail RangeError.bad_width(width) }
   last = last_cell(offset, size) else return
-
-  write = Frozen.of(Write { number: @write_count, stored: value, width })
-  @write_count += 1
-  @runs.erase(offset, last)
-  @runs.add(Run { first: offset, last, write, position: 0 })
+  @runs.fill(offset, last, value, width)
 }
 
 // Makes the `size` cells from `target` on hold what those from `source` on hold now, gaps included.
@@ -104,6 +100,8 @@ pub fn Piece.whole(self) -> read T? {
 
 // Returns the longest piece that starts at `first` and doesn't go beyond `last`.
 fn Row.piece_from(self, first: Int, last: Int) -> Piece<T> {
+  proved require runs.is_range(first, last)
+
   size = last - first + 1
   run = @runs.first_in(first, last) else return Piece { offset: first, size, fragment: none }
   if run.first > first {

@@ -8,14 +8,17 @@ import sorted { SortedMap }
 
 // One call that stored a value, which repeats every `width` cells. All the runs that come from it
 // share it, and the value is dropped with the last of them.
-pub data Write<T: Owned> { number: Int, stored: T, width: Int }
+pub data Write<T: Owned> { number: Int, stored: T, width: Int } where width >= 1
 
 // Neighboring cells that hold consecutive cells of one write. `position` says which of the write's
 // cells is at `first`.
 pub data Run<T: Owned> { first: Int, last: Int, write: Frozen<Write<T>>, position: Int }
+  where first <= last and position >= 0 and position + (last - first) < Int.max_value()
 
 // Returns the part of this run that's in `first..=last`, which has to overlap it.
-pub fn Run.clipped(self, first: Int, last: Int) -> Run<T> {
+fn Run.clipped(self, first: Int, last: Int) -> Run<T> {
+  proved require first <= last and first <= @last and @first <= last
+
   start = max(@first, first)
   Run {
     first: start,
@@ -36,21 +39,74 @@ fn Run.is_continued_by(self, next: Run<T>) -> Bool {
 // Runs that don't overlap, and of which none continues another. So cells that are in their original
 // order are always one run, however they got there. Each is keyed by its last cell, so that a
 // single search finds the run that holds a cell, or else the next one.
-pub type Runs<T: Owned> { by_last: SortedMap<Int, Run<T>> }
+pub type Runs<T: Owned> {
+  by_last: SortedMap<Int, Run<T>>,
+  pub readonly write_count: Int,
+  pub readonly writes: ProofOnly<List<Frozen<Write<T>>>>,
+}
+  claim @by_last.is_valid() and @write_count == @writes.size
+  claim every entry in @by_last.entries() {
+    entry.key == entry.value.last and entry.value.comes_from(@writes)
+  }
+  claim every a in @by_last.entries() {
+    every b in @by_last.entries() {
+      if a.key < b.key { are_apart(a.value, b.value) }
+    }
+  }
 
-pub fn Runs.new() -> Runs<T> { Runs { by_last: SortedMap.new() } }
+pub fn Runs.new() -> Runs<T> {
+  claim result.write_count == 0 and every offset: Int { result.cell(offset) is none }
+
+  Runs { by_last: SortedMap.new(), write_count: 0, writes: proof_only([]) }
+}
 
 // Returns the lowest run that overlaps `first..=last`.
 pub fn Runs.first_in(self, first: Int, last: Int) -> read Run<T>? {
+  proved require first <= last
+  claim if result is some(run) {
+    run.first <= last and first <= run.last and @has(run) and @is_gap(first, run.first - 1)
+  } else {
+    @is_gap(first, last)
+  }
+
   var entries = @by_last.iter().at_least(first)
   entry = try entries.next()
   if entry.value.first <= last { entry.value } else { none }
 }
 
+// Makes `first..=last` hold a new write.
+pub fn Runs.fill(edit self, first: Int, last: Int, take value: T, width: Int) {
+  proved require is_range(first, last) and width >= 1
+  claim @write_count == old @write_count + 1 and identical(@writes[..old @write_count], old @writes)
+  claim identical(@writes[old @write_count].stored, old value)
+  claim @writes[old @write_count].width == width
+  claim every offset: Int {
+    @cell(offset)
+      == if first <= offset <= last {
+        some(Cell { write: old @write_count, position: offset - first })
+      } else {
+        (old self).cell(offset)
+      }
+  }
+
+  @erase(first, last)
+  write = Frozen.of(Write { number: @write_count, stored: value, width })
+  @write_count += 1
+  @writes = proof_only(@writes + [write])
+  @add(Run { first, last, write, position: 0 })
+}
+
 // Empties `first..=last`, and keeps the parts of any runs that stick out of it.
 pub fn Runs.erase(edit self, first: Int, last: Int) {
-  while @first_in(first, last)?.last is some(key) {
-    run = @remove(key)
+  proved require first <= last
+  claim identical(@writes, old @writes) and @is_gap(first, last)
+  claim @agrees_outside(old self, first, last)
+
+  while @first_in(first, last) is some(found) {
+    invariant identical(@writes, old @writes) and @agrees_outside(old self, first, last)
+
+    run = copy found
+    @remove(run)
     if run.first < first { @add(run.clipped(run.first, first - 1)) }
     if run.last > last { @add(run.clipped(last + 1, run.last)) }
   }
@@ -58,15 +114,55 @@ pub fn Runs.erase(edit self, first: Int, last: Int) {
 
 // Makes the cells from `target` on hold what `first..=last` holds now, gaps included.
 pub fn Runs.copy_range(edit self, first: Int, last: Int, target: Int) {
+  proved require is_range(first, last) and target + (last - first) <= Int.max_value()
+  claim identical(@writes, old @writes)
+  claim every offset: Int {
+    @cell(offset) == (old self).cell(
+      if target <= offset <= target + (last - first) { first + (offset - target) } else { offset }
+    )
+  }
+
   copies = @copies_of(first, last, target)
   @erase(target, target + (last - first))
-  for run in take copies { @add_and_join(run) }
+  spec all = copies
+  for done, run in take copies {
+    invariant identical(@writes, old @writes)
+      and @agrees_outside(old self, target, target + (last - first))
+    invariant every i in 0..done { @holds(all[i]) }
+    invariant every offset: Int {
+      if target <= offset <= target + (last - first) and @cell(offset) is not none {
+        any i in 0..done { all[i].covers(offset) }
+      }
+    }
+
+    @add_and_join(run)
+  }
 }
 
 // Returns the runs in `first..=last`, cut to that range and moved as if it started at `target`.
 fn Runs.copies_of(self, first: Int, last: Int, target: Int) -> List<Run<T>> {
+  proved require is_range(first, last) and target + (last - first) <= Int.max_value()
+
+  claim @are_copies(result, first, last, target)
+  claim every offset: Int {
+    if first <= offset <= last and @cell(offset) is not none {
+      any run in result { run.covers(target + (offset - first)) }
+    }
+  }
+
   var copies = List<Run<T>>()
+  spec ahead = @by_last.iter().at_least(first).entries()
+  proof @by_last.iter().at_least(first).is_ascending_when_valid()
+  prove every j in 0..ahead.size {
+    every i in 0..j { ahead[i].value.last < ahead[j].value.first }
+  }
+
   for entry in @by_last.iter().at_least(first) {
+    invariant copies.size <= ahead.size and identical(_rest.remaining(), ahead[copies.size..])
+    invariant every i, run in copies {
+      ahead[i].value.first <= last and run.is_copy_of(ahead[i].value, first, last, target)
+    }
+
     if entry.value.first > last { break }
     run = entry.value.clipped(first, last)
     copies.push(Run {
@@ -81,25 +177,193 @@ fn Runs.copies_of(self, first: Int, last: Int, target: Int) -> List<Run<T>> {
 
 // Stores a run in cells that are empty, as one run with any neighbor that it lines up with.
 fn Runs.add_and_join(edit self, take run: Run<T>) {
-  var joined = run
-  if joined.first > Int.min_value()
-      and @first_in(joined.first - 1, joined.first - 1) is some(before)
-      and before.is_continued_by(joined) {
-    joined = Run { ..@remove(before.last), last: joined.last }
-  }
+  proved require run.comes_from(@writes) and @is_gap(run.first, run.last)
+  claim identical(@writes, old @writes) and @holds(old run)
+  claim @agrees_outside(old self, old run.first, old run.last)
 
-  if joined.last < Int.max_value()
-      and @first_in(joined.last + 1, joined.last + 1) is some(after)
-      and joined.is_continued_by(after) {
-    joined.last = @remove(after.last).last
-  }
-
-  @add(joined)
+  joined = @join_previous(run)
+  @add(@join_next(joined))
 }
 
-// Stores a run in cells that are empty. It mustn't line up with a neighbor.
-pub fn Runs.add(edit self, take run: Run<T>) { _ = @by_last.put(run.last, run) }
+// Returns `run` with the one before it, which is removed, if the two line up.
+fn Runs.join_previous(edit self, run: Run<T>) -> Run<T> {
+  proved require run.comes_from(@writes) and @is_gap(run.first, run.last)
+  claim identical(@writes, old @writes) and @gave_up(old self, run, result)
+  claim result.last == run.last and @stops_before(result)
 
-fn Runs.remove(edit self, last: Int) -> Run<T> {
-  @by_last.remove(last) else panic("a run is stored under its last cell")
+  if run.first == Int.min_value() { return run }
+  previous = copy (@first_in(run.first - 1, run.first - 1) else return run)
+  prove previous.last == run.first - 1 by { prove @cell(run.first) is none }
+  if not previous.is_continued_by(run) { return run }
+
+  @remove(previous)
+  Run { ..previous, last: run.last }
+}
+
+// Returns `run` with the one after it, which is removed, if the two line up.
+fn Runs.join_next(edit self, run: Run<T>) -> Run<T> {
+  proved require run.comes_from(@writes) and @is_gap(run.first, run.last)
+  claim identical(@writes, old @writes) and @gave_up(old self, run, result)
+  claim result.first == run.first and @stops_after(result)
+
+  if run.last == Int.max_value() { return run }
+  next = copy (@first_in(run.last + 1, run.last + 1) else return run)
+  prove next.first == run.last + 1 by { prove @cell(run.last) is none }
+  if not run.is_continued_by(next) { return run }
+
+  @remove(next)
+  Run { ..run, last: next.last }
+}
+
+fn Runs.add(edit self, take run: Run<T>) {
+  proved require run.comes_from(@writes)
+    and @is_gap(run.first, run.last)
+    and @stops_before(run)
+    and @stops_after(run)
+  claim identical(@writes, old @writes) and @holds(old run)
+  claim @agrees_outside(old self, old run.first, old run.last)
+
+  prove every entry in @by_last.entries() {
+    are_apart(entry.value, run) or are_apart(run, entry.value)
+  } by {
+    prove @cell(max(entry.value.first, run.first)) is none or entry.value.first > run.last
+  }
+
+  spec added = run
+  _ = @by_last.put(run.last, run)
+  prove every entry in @by_last.entries() {
+    identical(entry.value, added) or sorted.has_entry((old self).by_last.entries(), entry)
+  }
+
+  prove every entry in (old self).by_last.entries() { sorted.has_entry(@by_last.entries(), entry) }
+}
+
+fn Runs.remove(edit self, run: Run<T>) {
+  proved require @has(run)
+  claim identical(@writes, old @writes) and @is_gap(run.first, run.last)
+  claim @agrees_outside(old self, run.first, run.last)
+
+  proof is_stored(self, run)
+  _ = @by_last.remove(run.last)
+}
+
+// The claims above describe the row a cell at a time, in these terms.
+
+// One cell of a write.
+pub spec data Cell { write: Int, position: Int }
+
+// What the cell at `offset` holds, or none if it's in a gap.
+pub spec fn Runs.cell(self, offset: Int) -> Cell? {
+  opaque
+
+  claim if result is some(cell) { 0 <= cell.write < @writes.size and cell.position >= 0 }
+  claim if result is not none { Int.min_value() <= offset <= Int.max_value() }
+  claim (result is none) == every entry in @by_last.entries() { not entry.value.covers(offset) }
+  claim every entry in @by_last.entries() {
+    if entry.value.covers(offset) { result == some(entry.value.cell(offset)) }
+  }
+
+  at = @by_last.entries().find_where(entry => entry.value.covers(offset)) else return none
+  some(@by_last.entries()[at].value.cell(offset))
+}
+
+pub spec fn Run.covers(self, offset: Int) -> Bool { @first <= offset <= @last }
+
+// What this run has at `offset`, or would have if it reached that far.
+pub spec fn Run.cell(self, offset: Int) -> Cell {
+  Cell { write: @write.number, position: @position + (offset - @first) }
+}
+
+pub spec fn Run.comes_from(self, writes: [Frozen<Write<T>>]) -> Bool {
+  0 <= @write.number < writes.size and identical(@write, writes[@write.number])
+}
+
+spec fn are_apart<T: Owned>(a: Run<T>, b: Run<T>) -> Bool {
+  a.last < b.first and not (a.last + 1 == b.first and a.cell(b.first) == b.cell(b.first))
+}
+
+// Whether `first..=last` has at least one cell, and a size that fits in an Int.
+pub spec fn is_range(first: Int, last: Int) -> Bool { 0 <= last - first < Int.max_value() }
+
+pub spec fn Runs.is_gap(self, first: Int, last: Int) -> Bool {
+  every offset: Int {
+    if first <= offset <= last { @cell(offset) is none }
+  }
+}
+
+pub spec fn Runs.holds(self, run: Run<T>) -> Bool {
+  every offset: Int {
+    if run.covers(offset) { @cell(offset) == some(run.cell(offset)) }
+  }
+}
+
+// Whether the cell before a run doesn't line up with it.
+pub spec fn Runs.stops_before(self, run: Run<T>) -> Bool {
+  @cell(run.first - 1) != some(run.cell(run.first - 1))
+}
+
+pub spec fn Runs.stops_after(self, run: Run<T>) -> Bool {
+  @cell(run.last + 1) != some(run.cell(run.last + 1))
+}
+
+// Whether this is one of the row's runs.
+pub spec fn Runs.has(self, run: Run<T>) -> Bool {
+  run.comes_from(@writes) and @holds(run) and @stops_before(run) and @stops_after(run)
+}
+
+pub spec fn Runs.agrees_outside(self, other: Runs<T>, first: Int, last: Int) -> Bool {
+  every offset: Int {
+    first <= offset <= last or @cell(offset) == other.cell(offset)
+  }
+}
+
+spec fn Run.is_copy_of(self, source: Run<T>, first: Int, last: Int, target: Int) -> Bool {
+  @first == target + (max(source.first, first) - first)
+    and @last == target + (min(source.last, last) - first)
+    and @position == source.position + (max(source.first, first) - source.first)
+    and identical(@write, source.write)
+}
+
+spec fn Runs.are_copies(self, copies: [Run<T>], first: Int, last: Int, target: Int) -> Bool {
+  (every run in copies {
+    run.comes_from(@writes) and target <= run.first and run.last <= target + (last - first)
+  })
+    and (every run in copies {
+      every offset: Int {
+        if run.covers(offset) { @cell(first + (offset - target)) == some(run.cell(offset)) }
+      }
+    })
+    and every j in 0..copies.size {
+      every i in 0..j { copies[i].last < copies[j].first }
+    }
+}
+
+// Whether `joined` is `run` plus cells that have been removed since `before`, and no others were.
+spec fn Runs.gave_up(self, before: Runs<T>, run: Run<T>, joined: Run<T>) -> Bool {
+  joined.comes_from(@writes)
+    and joined.first <= run.first
+    and run.last <= joined.last
+    and joined.cell(run.first) == run.cell(run.first)
+    and @is_gap(joined.first, joined.last)
+    and @agrees_outside(before, joined.first, joined.last)
+    and every offset: Int {
+      if joined.covers(offset) and not run.covers(offset) {
+        before.cell(offset) == some(joined.cell(offset))
+      }
+    }
+}
+
+proof fn is_stored<T: Owned>(runs: Runs<T>, run: Run<T>) {
+  require runs.has(run)
+  claim any entry in runs.by_last.entries() {
+    entry.key == run.last and entry.value.first == run.first
+  }
+
+  prove runs.cell(run.last) == some(run.cell(run.last))
+  prove every entry in runs.by_last.entries() {
+    if entry.value.covers(run.last) { entry.key == run.last and entry.value.first == run.first }
+  } by {
+    prove runs.has(entry.value)
+    prove entry.value.last == run.last
+  }
 }
