@@ -5,6 +5,8 @@
 
 pub module
 
+must only panic explicitly
+
 import ./runs { Runs }
 
 // The row never compares or copies a value, so T can be any type that holds no borrows.
@@ -41,16 +43,66 @@ RangeError is Shown {
 }
 
 // Returns a row in which nothing has been written.
-pub fn Row.new() -> Row<T> { Row { runs: Runs.new() } }
+pub fn Row.new() -> Row<T> {
+  claim result.write_count() == 0 and every at: Int { result.cell(at) is none }
+
+  Row { runs: Runs.new() }
+}
 
 // Stores a value in the `width` cells from `offset` on.
 pub fn Row.write(edit self, offset: Int, width: Int, take value: T) fails RangeError {
+  claim succeeds == (width >= 1 and fits(offset, width))
+  claim if fails {
+    identical(self, old self)
+  } else {
+    @write_count() == (old self).write_count() + 1
+  }
+
+  claim if succeeds { @agrees_outside(old self, offset, width) }
+  claim if succeeds {
+    every index in 0..width {
+      identical(
+        @cell(offset + index),
+        some(Cell {
+          value: old value,
+          width,
+          index,
+          write: (old self).write_count(),
+          repetition: 0,
+        }),
+      )
+    }
+  }
+
   @fill(offset, width, value, width)
 }
 
 // Repeats a value that's `width` cells wide across a range, and cuts the last repetition short if
 // it doesn't fit. Each repetition counts as a separate write, but the value is stored only once.
 pub fn Row.fill(edit self, offset: Int, size: Int, take value: T, width: Int = 1) fails RangeError {
+  claim succeeds == (width >= 1 and fits(offset, size))
+  claim if fails or size == 0 {
+    identical(self, old self)
+  } else {
+    @write_count() == (old self).write_count() + 1
+  }
+
+  claim if succeeds { @agrees_outside(old self, offset, size) }
+  claim if succeeds {
+    every at in offset..offset + size {
+      identical(
+        @cell(at),
+        some(Cell {
+          value: old value,
+          width,
+          index: (at - offset) % width,
+          write: (old self).write_count(),
+          repetition: (at - offset) / width,
+        }),
+      )
+    }
+  }
+
   if width < 1 { fail RangeError.bad_width(width) }
   last = last_cell(offset, size) else return
   @runs.fill(offset, last, value, width)
@@ -59,6 +111,15 @@ pub fn Row.fill(edit self, offset: Int, size: Int, take value: T, width: Int = 1
 // Makes the `size` cells from `target` on hold what those from `source` on hold now, gaps included.
 // The two ranges may overlap.
 pub fn Row.copy_range(edit self, source: Int, target: Int, size: Int) fails RangeError {
+  claim succeeds == (fits(source, size) and fits(target, size))
+  claim if fails { identical(self, old self) } else { @write_count() == (old self).write_count() }
+  claim if succeeds { @agrees_outside(old self, target, size) }
+  claim if succeeds {
+    every at in target..target + size {
+      identical(@cell(at), (old self).cell(source + (at - target)))
+    }
+  }
+
   last = last_cell(source, size) else return
   _ = last_cell(target, size)
   @runs.copy_range(source, last, target)
@@ -66,6 +127,13 @@ pub fn Row.copy_range(edit self, source: Int, target: Int, size: Int) fails Rang
 
 // Turns a range into a gap, as if it had never been written.
 pub fn Row.erase(edit self, offset: Int, size: Int) fails RangeError {
+  claim succeeds == fits(offset, size)
+  claim if fails { identical(self, old self) } else { @write_count() == (old self).write_count() }
+  claim if succeeds { @agrees_outside(old self, offset, size) }
+  claim if succeeds {
+    every at in offset..offset + size { @cell(at) is none }
+  }
+
   last = last_cell(offset, size) else return
   @runs.erase(offset, last)
 }
@@ -125,4 +193,38 @@ fn last_cell(offset: Int, size: Int) -> Int? fails RangeError {
   if size == 0 { return none }
 
   offset.checked_add(size - 1) else fail RangeError.past_end(offset, size)
+}
+
+// The claims above describe the row a cell at a time, in these terms.
+
+// One cell of a value. `index` says which, and `write` and `repetition` are the value's Origin.
+pub spec data Cell<T: Owned> { value: T, width: Int, index: Int, write: Int, repetition: Int }
+
+// What the cell at offset `at` holds, or none if it's in a gap.
+pub spec fn Row.cell(self, at: Int) -> Cell<T>? {
+  // A new write's number is one that no cell has.
+  claim if result is some(cell) { cell.write < @write_count() }
+
+  cell = @runs.cell(at) else return none
+  write = @runs.writes[cell.write]
+  some(Cell {
+    value: write.stored,
+    width: write.width,
+    index: cell.position % write.width,
+    write: cell.write,
+    repetition: cell.position / write.width,
+  })
+}
+
+pub spec fn Row.write_count(self) -> Int { @runs.write_count }
+
+// Whether a range is inside the row.
+pub spec fn fits(offset: Int, size: Int) -> Bool {
+  size >= 0 and offset + size - 1 <= Int.max_value()
+}
+
+pub spec fn Row.agrees_outside(self, other: Row<T>, offset: Int, size: Int) -> Bool {
+  every at: Int {
+    offset <= at < offset + size or identical(@cell(at), other.cell(at))
+  }
 }
