@@ -140,13 +140,31 @@ pub fn Row.erase(edit self, offset: Int, size: Int) fails RangeError {
 
 // Returns the value that a range holds, or else its fragments and gaps.
 pub fn Row.read(self, offset: Int, size: Int) -> Reading<T> fails RangeError {
+  claim succeeds == fits(offset, size)
+  claim if succeeds { (result is :whole(_)) == @holds_whole(offset, size) }
+  claim if succeeds and result is :whole(value) {
+    @cell(offset) is some(cell) and identical(cell.value, value)
+  }
+
+  claim if succeeds and result is :pieces(found) { covers_exactly(found, offset, size) }
+  claim if succeeds and result is :pieces(found) {
+    every piece in found { @holds(piece) and @is_longest(piece, offset + size) }
+  }
+
   var pieces = List<Piece<T>>()
   last = last_cell(offset, size) else return :pieces(pieces)
 
-  var done = 0
+  var piece = @piece_from(offset, last)
+  proof whole_is_one_piece(self, piece, size)
+  if piece.size == size and piece.whole() is some(value) { return :whole(value) }
+
+  var done = piece.size
+  pieces.push(piece)
   while done < size {
+    invariant 0 < done <= size and covers_exactly(pieces, offset, done)
+    invariant every each in pieces { @holds(each) and @is_longest(each, offset + size) }
+
     piece = @piece_from(offset + done, last)
-    if piece.size == size and piece.whole() is some(value) { return :whole(value) }
     done += piece.size
     pieces.push(piece)
   }
@@ -157,6 +175,15 @@ pub fn Row.read(self, offset: Int, size: Int) -> Reading<T> fails RangeError {
 // Returns the first of a range's pieces, or none if the range is empty. Use it to step through a
 // range that has too many pieces to list, as a large fill does.
 pub fn Row.first_piece(self, offset: Int, size: Int) -> Piece<T>? fails RangeError {
+  claim succeeds == fits(offset, size)
+  claim if succeeds { (result is none) == (size == 0) }
+  claim if succeeds and result is some(piece) {
+    piece.offset == offset
+      and 1 <= piece.size <= size
+      and @holds(piece)
+      and @is_longest(piece, offset + size)
+  }
+
   @piece_from(offset, try last_cell(offset, size))
 }
 
@@ -169,6 +196,9 @@ pub fn Piece.whole(self) -> read T? {
 // Returns the longest piece that starts at `first` and doesn't go beyond `last`.
 fn Row.piece_from(self, first: Int, last: Int) -> Piece<T> {
   proved require runs.is_range(first, last)
+  claim result.offset == first and 1 <= result.size <= last - first + 1
+  claim @holds(result)
+  claim @is_longest(result, last + 1)
 
   size = last - first + 1
   run = @runs.first_in(first, last) else return Piece { offset: first, size, fragment: none }
@@ -179,6 +209,7 @@ fn Row.piece_from(self, first: Int, last: Int) -> Piece<T> {
   width = run.write.width
   position = run.position + (first - run.first)
   start = position % width
+  proof steps_within_width(position, width)
   origin = Origin { write: run.write.number, repetition: position / width }
   Piece {
     offset: first,
@@ -204,6 +235,7 @@ pub spec data Cell<T: Owned> { value: T, width: Int, index: Int, write: Int, rep
 pub spec fn Row.cell(self, at: Int) -> Cell<T>? {
   // A new write's number is one that no cell has.
   claim if result is some(cell) { cell.write < @write_count() }
+  claim if result is some(cell) { 0 <= cell.index < cell.width }
 
   cell = @runs.cell(at) else return none
   write = @runs.writes[cell.write]
@@ -226,5 +258,70 @@ pub spec fn fits(offset: Int, size: Int) -> Bool {
 pub spec fn Row.agrees_outside(self, other: Row<T>, offset: Int, size: Int) -> Bool {
   every at: Int {
     offset <= at < offset + size or identical(@cell(at), other.cell(at))
+  }
+}
+
+// What this piece says is at offset `at`, or would say if it reached that far.
+pub spec fn Piece.cell(self, at: Int) -> Cell<T>? {
+  fragment = @fragment else return none
+  some(Cell {
+    value: fragment.value,
+    width: fragment.width,
+    index: fragment.start + (at - @offset),
+    write: fragment.origin.write,
+    repetition: fragment.origin.repetition,
+  })
+}
+
+// Whether a piece is right about each of its cells.
+pub spec fn Row.holds(self, piece: Piece<T>) -> Bool {
+  every at in piece.offset..piece.offset + piece.size { identical(@cell(at), piece.cell(at)) }
+}
+
+// Whether a piece stops only at `end`, or at a cell that it would be wrong about.
+pub spec fn Row.is_longest(self, piece: Piece<T>, end: Int) -> Bool {
+  next = piece.offset + piece.size
+  next == end or not identical(@cell(next), piece.cell(next))
+}
+
+// Whether a range has all the cells of one value, from the same write and in order, and no others.
+pub spec fn Row.holds_whole(self, offset: Int, size: Int) -> Bool {
+  first = @cell(offset) else return false
+  first.width == size and every at in offset..offset + size {
+    @cell(at) is some(cell)
+      and cell.write == first.write
+      and cell.repetition == first.repetition
+      and cell.index == at - offset
+  }
+}
+
+// Whether the pieces go from one end of a range to the other, with no hole, overlap or empty piece.
+pub spec fn covers_exactly<T: Owned>(pieces: [Piece<T>], offset: Int, size: Int) -> Bool {
+  last = pieces.last() else return size == 0
+  pieces[0].offset == offset
+    and last.offset + last.size == offset + size
+    and (every piece in pieces { piece.size >= 1 })
+    and every i in 1..pieces.size {
+      pieces[i].offset == pieces[i - 1].offset + pieces[i - 1].size
+    }
+}
+
+proof fn whole_is_one_piece<T: Owned>(row: Row<T>, piece: Piece<T>, size: Int) {
+  require 1 <= piece.size <= size
+    and row.holds(piece)
+    and row.is_longest(piece, piece.offset + size)
+  claim row.holds_whole(piece.offset, size)
+    == (piece.size == size
+      and piece.fragment is some(fragment)
+      and fragment.start == 0
+      and fragment.width == size)
+
+  prove identical(row.cell(piece.offset), piece.cell(piece.offset))
+}
+
+proof fn steps_within_width(position: Int, width: Int) {
+  require position >= 0 and width >= 1
+  claim every later in position..position + (width - position % width) {
+    later / width == position / width and later % width == position % width + (later - position)
   }
 }
