@@ -1,0 +1,62 @@
+// Rules about several calls, each stated by a function that makes them. This file is only here for
+// its proofs, and the package's users can't import it.
+import ./cells { Piece, Row }
+
+// Whatever the row held before, a value that's just been written reads back whole.
+pub fn write_then_read(edit row: Row<Text>, offset: Int, width: Int, value: Text) -> Bool {
+  claim if width >= 1 and cells.fits(offset, width) { succeeds and result }
+
+  row.write(offset, width, value)
+  row.read(offset, width) is :whole(found) and found == value
+}
+
+// Moving a whole value never damages it, even if it lands on some of its own cells.
+pub fn move_value(edit row: Row<Text>, source: Int, target: Int, width: Int) {
+  require width >= 1
+  claim if succeeds and (old row).holds_whole(source, width) { row.holds_whole(target, width) }
+
+  row.copy_range(source, target, width)
+}
+
+// If part of a value is saved elsewhere, overwritten and then put back, the value is whole again.
+pub fn damage_then_repair(
+  edit row: Row<Text>,
+  offset: Int,
+  width: Int,
+  part: Int,
+  size: Int,
+  spare: Int,
+) {
+  require size >= 1 and offset <= part and part + size <= offset + width
+  require spare + size <= offset or offset + width <= spare
+  claim if succeeds and (old row).holds_whole(offset, width) { row.holds_whole(offset, width) }
+
+  row.copy_range(part, spare, size)
+  row.write(part, size, "other")
+  row.copy_range(spare, part, size)
+}
+
+// Overwriting part of a value always shows, even if the new value is equal to the old one.
+pub fn overwrite_part(
+  edit row: Row<Text>,
+  offset: Int,
+  width: Int,
+  part: Int,
+  size: Int,
+  value: Text,
+) -> Bool {
+  require 1 <= size < width and offset <= part and part + size <= offset + width
+  claim if succeeds { result }
+
+  row.write(part, size, value)
+  row.read(offset, width) is :pieces(_)
+}
+
+// A piece of a longer read calls itself whole by the same rule as a read does.
+pub proof fn whole_pieces_are_whole(row: Row<Text>, piece: Piece<Text>) {
+  require piece.size >= 1 and row.holds(piece)
+  claim (piece.whole() is not none) == row.holds_whole(piece.offset, piece.size)
+  claim if piece.whole() is some(value) {
+    row.cell(piece.offset) is some(cell) and cell.value == value
+  }
+}
