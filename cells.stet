@@ -51,6 +51,7 @@ pub fn Row.new() -> Row<T> {
 
 // Stores a value in the `width` cells from `offset` on.
 pub fn Row.write(edit self, offset: Int, width: Int, take value: T) fails RangeError {
+  claim terminates
   claim succeeds == (width >= 1 and fits(offset, width))
   claim if fails {
     identical(self, old self)
@@ -80,6 +81,7 @@ pub fn Row.write(edit self, offset: Int, width: Int, take value: T) fails RangeE
 // Repeats a value that's `width` cells wide across a range, and cuts the last repetition short if
 // it doesn't fit. Each repetition counts as a separate write, but the value is stored only once.
 pub fn Row.fill(edit self, offset: Int, size: Int, take value: T, width: Int = 1) fails RangeError {
+  claim terminates
   claim succeeds == (width >= 1 and fits(offset, size))
   claim if fails or size == 0 {
     identical(self, old self)
@@ -111,6 +113,7 @@ pub fn Row.fill(edit self, offset: Int, size: Int, take value: T, width: Int = 1
 // Makes the `size` cells from `target` on hold what those from `source` on hold now, gaps included.
 // The two ranges may overlap.
 pub fn Row.copy_range(edit self, source: Int, target: Int, size: Int) fails RangeError {
+  claim terminates
   claim succeeds == (fits(source, size) and fits(target, size))
   claim if fails { identical(self, old self) } else { @write_count() == (old self).write_count() }
   claim if succeeds { @agrees_outside(old self, target, size) }
@@ -127,6 +130,7 @@ pub fn Row.copy_range(edit self, source: Int, target: Int, size: Int) fails Rang
 
 // Turns a range into a gap, as if it had never been written.
 pub fn Row.erase(edit self, offset: Int, size: Int) fails RangeError {
+  claim terminates
   claim succeeds == fits(offset, size)
   claim if fails { identical(self, old self) } else { @write_count() == (old self).write_count() }
   claim if succeeds { @agrees_outside(old self, offset, size) }
@@ -140,6 +144,7 @@ pub fn Row.erase(edit self, offset: Int, size: Int) fails RangeError {
 
 // Returns the value that a range holds, or else its fragments and gaps.
 pub fn Row.read(self, offset: Int, size: Int) -> Reading<T> fails RangeError {
+  claim terminates
   claim succeeds == fits(offset, size)
   claim if succeeds { (result is :whole(_)) == @holds_whole(offset, size) }
   claim if succeeds and result is :whole(value) {
@@ -175,6 +180,7 @@ pub fn Row.read(self, offset: Int, size: Int) -> Reading<T> fails RangeError {
 // Returns the first of a range's pieces, or none if the range is empty. Use it to step through a
 // range that has too many pieces to list, as a large fill does.
 pub fn Row.first_piece(self, offset: Int, size: Int) -> Piece<T>? fails RangeError {
+  claim terminates
   claim succeeds == fits(offset, size)
   claim if succeeds { (result is none) == (size == 0) }
   claim if succeeds and result is some(piece) {

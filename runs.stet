@@ -102,13 +102,18 @@ pub fn Runs.erase(edit self, first: Int, last: Int) {
   claim identical(@writes, old @writes) and @is_gap(first, last)
   claim @agrees_outside(old self, first, last)
 
-  while @first_in(first, last) is some(found) {
+  var start = first
+  while @first_in(start, last) is some(found) {
+    invariant first <= start <= last and @is_gap(first, start - 1)
     invariant identical(@writes, old @writes) and @agrees_outside(old self, first, last)
+    decreases last - start
 
     run = copy found
     @remove(run)
     if run.first < first { @add(run.clipped(run.first, first - 1)) }
     if run.last > last { @add(run.clipped(last + 1, run.last)) }
+    if run.last >= last { return }
+    start = run.last + 1
   }
 }
 
