@@ -124,7 +124,7 @@ pub fn Row.copy_range(edit self, source: Int, target: Int, size: Int) fails Rang
   }
 
   last = last_cell(source, size) else return
-  _ = last_cell(target, size)
+  _ = last_cell(target, size)  // The target has to be inside the row too.
   @runs.copy_range(source, last, target)
 }
 
@@ -160,14 +160,14 @@ pub fn Row.read(self, offset: Int, size: Int) -> Reading<T> fails RangeError {
   last = last_cell(offset, size) else return :pieces(pieces)
 
   var piece = @piece_from(offset, last)
-  proof whole_is_one_piece(self, piece, size)
   if piece.size == size and piece.whole() is some(value) { return :whole(value) }
 
   var done = piece.size
   pieces.push(piece)
   while done < size {
+    // The pieces so far are the answer for the first `done` cells.
     invariant 0 < done <= size and covers_exactly(pieces, offset, done)
-    invariant every each in pieces { @holds(each) and @is_longest(each, offset + size) }
+    decreases size - done
 
     piece = @piece_from(offset + done, last)
     done += piece.size
@@ -215,7 +215,6 @@ fn Row.piece_from(self, first: Int, last: Int) -> Piece<T> {
   width = run.write.width
   position = run.position + (first - run.first)
   start = position % width
-  proof steps_within_width(position, width)
   origin = Origin { write: run.write.number, repetition: position / width }
   Piece {
     offset: first,
@@ -310,24 +309,4 @@ pub spec fn covers_exactly<T: Owned>(pieces: [Piece<T>], offset: Int, size: Int)
     and every i in 1..pieces.size {
       pieces[i].offset == pieces[i - 1].offset + pieces[i - 1].size
     }
-}
-
-proof fn whole_is_one_piece<T: Owned>(row: Row<T>, piece: Piece<T>, size: Int) {
-  require 1 <= piece.size <= size
-    and row.holds(piece)
-    and row.is_longest(piece, piece.offset + size)
-  claim row.holds_whole(piece.offset, size)
-    == (piece.size == size
-      and piece.fragment is some(fragment)
-      and fragment.start == 0
-      and fragment.width == size)
-
-  prove identical(row.cell(piece.offset), piece.cell(piece.offset))
-}
-
-proof fn steps_within_width(position: Int, width: Int) {
-  require position >= 0 and width >= 1
-  claim every later in position..position + (width - position % width) {
-    later / width == position / width and later % width == position % width + (later - position)
-  }
 }

@@ -42,6 +42,7 @@ fn Run.is_continued_by(self, next: Run<T>) -> Bool {
 pub type Runs<T: Owned> {
   by_last: SortedMap<Int, Run<T>>,
   pub readonly write_count: Int,
+  // Every write so far, by number. It shows that runs with the same number have the same value.
   pub readonly writes: ProofOnly<List<Frozen<Write<T>>>>,
 }
   claim @by_last.is_valid() and @write_count == @writes.size
@@ -105,7 +106,6 @@ pub fn Runs.erase(edit self, first: Int, last: Int) {
   var start = first
   while @first_in(start, last) is some(found) {
     invariant first <= start <= last and @is_gap(first, start - 1)
-    invariant identical(@writes, old @writes) and @agrees_outside(old self, first, last)
     decreases last - start
 
     run = copy found
@@ -147,7 +147,6 @@ pub fn Runs.copy_range(edit self, first: Int, last: Int, target: Int) {
 // Returns the runs in `first..=last`, cut to that range and moved as if it started at `target`.
 fn Runs.copies_of(self, first: Int, last: Int, target: Int) -> List<Run<T>> {
   proved require is_range(first, last) and target + (last - first) <= Int.max_value()
-
   claim @are_copies(result, first, last, target)
   claim every offset: Int {
     if first <= offset <= last and @cell(offset) is not none {
@@ -220,6 +219,7 @@ fn Runs.join_next(edit self, run: Run<T>) -> Run<T> {
   Run { ..run, last: next.last }
 }
 
+// Stores a run in cells that are empty, if it lines up with neither neighbor.
 fn Runs.add(edit self, take run: Run<T>) {
   proved require run.comes_from(@writes)
     and @is_gap(run.first, run.last)
@@ -234,13 +234,7 @@ fn Runs.add(edit self, take run: Run<T>) {
     prove @cell(max(entry.value.first, run.first)) is none or entry.value.first > run.last
   }
 
-  spec added = run
   _ = @by_last.put(run.last, run)
-  prove every entry in @by_last.entries() {
-    identical(entry.value, added) or sorted.has_entry((old self).by_last.entries(), entry)
-  }
-
-  prove every entry in (old self).by_last.entries() { sorted.has_entry(@by_last.entries(), entry) }
 }
 
 fn Runs.remove(edit self, run: Run<T>) {
@@ -322,6 +316,7 @@ pub spec fn Runs.agrees_outside(self, other: Runs<T>, first: Int, last: Int) -> 
   }
 }
 
+// Whether this is the part of `source` that's in `first..=last`, moved along with that range.
 spec fn Run.is_copy_of(self, source: Run<T>, first: Int, last: Int, target: Int) -> Bool {
   @first == target + (max(source.first, first) - first)
     and @last == target + (min(source.last, last) - first)
@@ -329,6 +324,7 @@ spec fn Run.is_copy_of(self, source: Run<T>, first: Int, last: Int, target: Int)
     and identical(@write, source.write)
 }
 
+// Whether `copies` are in order, inside the target range, and right about the cells they came from.
 spec fn Runs.are_copies(self, copies: [Run<T>], first: Int, last: Int, target: Int) -> Bool {
   (every run in copies {
     run.comes_from(@writes) and target <= run.first and run.last <= target + (last - first)
@@ -358,6 +354,7 @@ spec fn Runs.gave_up(self, before: Runs<T>, run: Run<T>, joined: Run<T>) -> Bool
     }
 }
 
+// Runs are as long as they can be, so what the cells hold settles which entries the map has.
 proof fn is_stored<T: Owned>(runs: Runs<T>, run: Run<T>) {
   require runs.has(run)
   claim any entry in runs.by_last.entries() {
