@@ -1,6 +1,6 @@
 // Follows a pointer through a program's memory, as a debugger might. Two of its bytes are saved and
 // overwritten, the damaged pointer is copied, and the saved bytes then repair the copy.
-import cells { Piece, Row }
+import ../cells { Piece, Row }
 
 fn describe(piece: Piece<Text>) -> Text {
   if piece.whole() is some(value) { return value }

@@ -1,6 +1,6 @@
 // Puts a million values through each operation, checks the results, and prints how long each took.
-import cells { Row }
 import random
+import ../cells { Row }
 
 const count = 1_000_000
 const width = 8

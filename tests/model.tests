@@ -1,7 +1,7 @@
 // Compares a Row with a plain list that has an entry for each cell. The model is written from the
 // spec, and uses none of the package's code.
-import cells { Row }
 import random
+import ../cells { Row }
 
 const cell_count = 24
 
