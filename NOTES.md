@@ -15,3 +15,9 @@
 4. A copy behaves as though its source had been read first, however the two ranges overlap.
 5. A write, a fill, a copy or an erase changes all the cells in its range, and no others.
 6. A call that's refused changes nothing, and no offset or size makes the package crash or wrap.
+
+## Other rules
+- A range of size 0 is allowed at any offset. Reading it gives no pieces, and changing it does nothing.
+- A read that has a whole value and anything else, even a gap, returns pieces.
+- If both the width and the range are bad, the error is about the width. If both of a copy's ranges
+  are bad, it's about the source.
