@@ -60,9 +60,9 @@ A call takes a search in a sorted map for each stored fragment that it touches, 
 - A read or a piece is reported whole exactly when it has all the cells of one value, from the same write and in order, and no others. The value reported is that one.
 - A write, a fill, a copy or an erase leaves each cell in its range as the table says, even if a copy overlaps itself, and changes no other cell.
 - If part of a value is saved elsewhere, overwritten and put back, the value is whole again (proved.stet).
-- A call fails exactly in the cases given above, and then changes nothing.
+- A call fails exactly in the cases given above, and then changes nothing. Its error names what's wrong: a bad width before a bad range, and a copy's source before its target.
 - Every call ends, and none of the package's offsets, sizes or widths can overflow.
 
 The proofs are checked for rows of Int or of Text, and not for every T. They assume the claims of Stet's sorted map. The count of a row's writes is checked at run time, and would panic at 2^63.
 
-Which `RangeError` a call fails with, its message, and that a copied row is independent are only tested. The tests also compare every call with a plain list of cells (tests/model.tests), and run a million values through a built program (test/large.stet). Speed and memory are only measured.
+An error's message and that a copied row is independent are only tested. The tests also compare every call with a plain list of cells (tests/model.tests), and run a million values through a built program (test/large.stet). Speed and memory are only measured.

@@ -54,6 +54,10 @@ pub fn Row.write(edit self, offset: Int, width: Int, take value: T) fails RangeE
   claim terminates
   claim succeeds == (width >= 1 and fits(offset, width))
   claim if fails {
+    if width < 1 { fails :bad_width(width) } else { fails :past_end(offset, width) }
+  }
+
+  claim if fails {
     identical(self, old self)
   } else {
     @write_count() == (old self).write_count() + 1
@@ -83,6 +87,8 @@ pub fn Row.write(edit self, offset: Int, width: Int, take value: T) fails RangeE
 pub fn Row.fill(edit self, offset: Int, size: Int, take value: T, width: Int = 1) fails RangeError {
   claim terminates
   claim succeeds == (width >= 1 and fits(offset, size))
+  claim if width < 1 { fails :bad_width(width) }
+  claim if width >= 1 and fails error { error.is_about(offset, size) }
   claim if fails or size == 0 {
     identical(self, old self)
   } else {
@@ -115,6 +121,10 @@ pub fn Row.fill(edit self, offset: Int, size: Int, take value: T, width: Int = 1
 pub fn Row.copy_range(edit self, source: Int, target: Int, size: Int) fails RangeError {
   claim terminates
   claim succeeds == (fits(source, size) and fits(target, size))
+  claim if fails error {
+    error.is_about(if fits(source, size) { target } else { source }, size)
+  }
+
   claim if fails { identical(self, old self) } else { @write_count() == (old self).write_count() }
   claim if succeeds { @agrees_outside(old self, target, size) }
   claim if succeeds {
@@ -132,6 +142,7 @@ pub fn Row.copy_range(edit self, source: Int, target: Int, size: Int) fails Rang
 pub fn Row.erase(edit self, offset: Int, size: Int) fails RangeError {
   claim terminates
   claim succeeds == fits(offset, size)
+  claim if fails error { error.is_about(offset, size) }
   claim if fails { identical(self, old self) } else { @write_count() == (old self).write_count() }
   claim if succeeds { @agrees_outside(old self, offset, size) }
   claim if succeeds {
@@ -146,6 +157,7 @@ pub fn Row.erase(edit self, offset: Int, size: Int) fails RangeError {
 pub fn Row.read(self, offset: Int, size: Int) -> Reading<T> fails RangeError {
   claim terminates
   claim succeeds == fits(offset, size)
+  claim if fails error { error.is_about(offset, size) }
   claim if succeeds { (result is :whole(_)) == @holds_whole(offset, size) }
   claim if succeeds and result is :whole(value) {
     @cell(offset) is some(cell) and identical(cell.value, value)
@@ -182,6 +194,7 @@ pub fn Row.read(self, offset: Int, size: Int) -> Reading<T> fails RangeError {
 pub fn Row.first_piece(self, offset: Int, size: Int) -> Piece<T>? fails RangeError {
   claim terminates
   claim succeeds == fits(offset, size)
+  claim if fails error { error.is_about(offset, size) }
   claim if succeeds { (result is none) == (size == 0) }
   claim if succeeds and result is some(piece) {
     piece.offset == offset
@@ -258,6 +271,16 @@ pub spec fn Row.write_count(self) -> Int { @runs.write_count }
 // Whether a range is inside the row.
 pub spec fn fits(offset: Int, size: Int) -> Bool {
   size >= 0 and offset + size - 1 <= Int.max_value()
+}
+
+// Whether this error says what's wrong with a range.
+pub spec fn RangeError.is_about(self, offset: Int, size: Int) -> Bool {
+  match self {
+    :negative_size(given) => given == size and size < 0
+    :past_end(start, given) =>
+      start == offset and given == size and size > 0 and not fits(offset, size)
+    :bad_width(_) => false
+  }
 }
 
 pub spec fn Row.agrees_outside(self, other: Row<T>, offset: Int, size: Int) -> Bool {

@@ -190,6 +190,25 @@ test "a bad range is refused, and changes nothing" {
   expect shown(row, 0, 8) == "whole a"
 }
 
+test "if both the width and the range are bad, the error is about the width" {
+  var row = row_with_a()
+  width = each(0, -1, lowest)
+  expect row.fill(2, -4, "b", width) fails :bad_width(width)
+  expect row.fill(2, highest, "b", width) fails :bad_width(width)
+  expect row.write(2, width, "b") fails :bad_width(width)
+}
+
+test "a bad width is refused even if the range is empty" {
+  var row = row_with_a()
+  expect row.fill(2, 0, "b", width: 0) fails :bad_width(0)
+}
+
+test "if both of a copy's ranges are bad, the error is about the source" {
+  var row = row_with_a()
+  expect row.copy_range(source: highest, target: highest - 1, size: 3) fails :past_end(highest, 3)
+  expect row.copy_range(source: 2, target: highest, size: highest) fails :past_end(2, highest)
+}
+
 test "an error says what was wrong" {
   expect "{RangeError.negative_size(-1)}" == "a range can't have -1 cells"
   expect "{RangeError.bad_width(0)}" == "a value can't be 0 cells wide"
