@@ -48,9 +48,21 @@ demo/main.stet is a longer example.
 
 A `Piece` has an `offset`, a `size` and a `fragment`, which is none for a gap. A `Fragment` has the `value`, its full `width`, the cell of it that the piece begins with (`start`), and an `origin`, which is equal for fragments of the same write. `piece.whole()` returns the value if the piece is all of it. What you read borrows its values from the row, so finish with it, or copy the value, before you change the row.
 
-Every Int is an offset, including the negative ones. For unsigned 64-bit addresses, pass `Int.wrap(address)`. A call fails with a `RangeError`, and changes nothing, if a size is negative, a width is less than 1, or a range goes past the highest Int.
+Every Int is an offset, including the negative ones. A call fails with a `RangeError`, and changes nothing, if a size is negative, a width is less than 1, or a range goes past the highest Int.
 
 `copy row` makes an independent row that shares the stored values, as for a branch of an analysis. Compare origins only within one row.
+
+## Unsigned 64-bit addresses
+Convert addresses with these two functions, which put address 0 at the lowest offset and the highest address at the highest.
+
+```stet
+fn offset_of(address: u64) -> Int { Int.wrap(address ^ (1 << 63)) }
+fn address_of(offset: Int) -> u64 { u64.wrap(offset) ^ (1 << 63) }
+```
+
+Pieces and errors hold offsets, so pass those through `address_of`. A size is still an Int, so one call covers at most 2^63 - 1 cells.
+
+Don't use `Int.wrap(address)` alone. A range that crosses address 2^63 would be refused, and one that goes past the highest address would run on into address 0.
 
 ## Cost
 A call takes a search in a sorted map for each stored fragment that it touches, and a read takes one for each piece. The number of cells doesn't matter, and a fill is stored as one fragment. A value is freed once none of its cells is left. In a row of a million values, writing or reading one at random takes about a microsecond.
@@ -61,6 +73,7 @@ A call takes a search in a sorted map for each stored fragment that it touches, 
 - A write, a fill, a copy or an erase leaves each cell in its range as the table says, even if a copy overlaps itself, and changes no other cell.
 - If part of a value is saved elsewhere, overwritten and put back, the value is whole again (proved.stet).
 - A call fails exactly in the cases given above, and then changes nothing. Its error names what's wrong: a bad width before a bad range, and a copy's source before its target.
+- With `offset_of`, addresses keep their order and distance, and a range is inside the row exactly when it ends by the highest address. `address_of` undoes it (proved.stet).
 - Every call ends, and none of the package's offsets, sizes or widths can overflow.
 
 The proofs are checked for rows of Int or of Text, and not for every T. They assume the claims of Stet's sorted map. The count of a row's writes is checked at run time, and would panic at 2^63.

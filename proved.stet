@@ -60,3 +60,23 @@ pub proof fn whole_pieces_are_whole(row: Row<Text>, piece: Piece<Text>) {
     row.cell(piece.offset) is some(cell) and cell.value == value
   }
 }
+
+// README.md tells users to convert unsigned 64-bit addresses with these two functions. Flipping the
+// top bit keeps addresses in order, which `Int.wrap(address)` alone doesn't.
+fn offset_of(address: u64) -> Int { Int.wrap(address ^ (1 << 63)) }
+fn address_of(offset: Int) -> u64 { u64.wrap(offset) ^ (1 << 63) }
+
+// Addresses are as far apart as their offsets, so none share a cell and neighbors stay neighbors.
+pub proof fn addresses_keep_their_distance(a: u64, b: u64) {
+  claim offset_of(b) - offset_of(a) == b - a
+}
+
+pub proof fn addresses_convert_back(address: u64, offset: Int) {
+  claim address_of(offset_of(address)) == address and offset_of(address_of(offset)) == offset
+}
+
+// A range is accepted exactly when it ends by the highest address, so it never runs on into 0.
+pub proof fn addresses_end_with_the_row(address: u64, size: Int) {
+  require size >= 0
+  claim cells.fits(offset_of(address), size) == (address + size - 1 <= u64.max_value())
+}
