@@ -78,4 +78,4 @@ A call takes a search in a sorted map for each stored fragment that it touches, 
 
 The proofs are checked for rows of Int or of Text, and not for every T. They assume the claims of Stet's sorted map. The count of a row's writes is checked at run time, and would panic at 2^63.
 
-An error's message and that a copied row is independent are only tested. So is that a value is freed with its last cell, and no sooner (tests/freeing.tests). The tests also compare every call with a plain list of cells (tests/model.tests), and run a million values through a built program (test/large.stet). Speed and memory are only measured.
+An error's message and that a copied row is independent are only tested. So is that a value is freed with its last cell, and no sooner (tests/freeing.tests). So is that a call takes as many steps for a huge range as for a small one, and doesn't visit the values outside it (tests/cost.tests). The tests also compare every call with a plain list of cells (tests/model.tests), and run a million values through a built program (test/large.stet). Speed and memory are only measured.

@@ -150,6 +150,19 @@ test "a huge fill can be copied, and read a piece at a time" {
   expect shown(row, 5 + (1 << 62), 8) == "whole z"
 }
 
+test "a huge range can be erased, whatever it holds" {
+  var row = Row<Text>.new()
+  row.fill(lowest, highest, "z", width: 8)
+  row.write(-1, 1, "a")
+  row.write(1, highest, "b")
+  row.erase(lowest + 3, highest)
+  expect shown(row, lowest, highest) == "z[0..3] gap({highest - 3})"
+  expect shown(row, -1, 5) == "gap(3) b[1..3]"
+
+  row.erase(1, highest)
+  expect shown(row, 1, highest) == "gap({highest})"
+}
+
 test "an empty range has no pieces, and changing it does nothing" {
   var row = row_with_a()
   row.fill(4, 0, "z")

@@ -1,0 +1,69 @@
+// Checks what a call's cost depends on, by counting the steps that the test runner sees it take.
+// Unlike a time, that count is the same in every run.
+import runtime
+import ../cells { Row }
+
+type Call =
+  | write
+  | fill
+  | copy_apart
+  | copy_overlapping
+  | copy_gap
+  | erase
+  | erase_gap
+  | read
+  | first_piece
+
+// Makes a call whose ranges are within `16 * unit` cells of 0. Only the first half has values.
+fn make(call: Call, edit row: Row<Int>, unit: Int) {
+  match call {
+    :write => row.write(unit, 6 * unit, 9)
+    :fill => row.fill(unit, 6 * unit, 9)
+    :copy_apart => row.copy_range(unit, 9 * unit, 6 * unit)
+    :copy_overlapping => row.copy_range(unit, 2 * unit, 6 * unit)
+    :copy_gap => row.copy_range(9 * unit, unit, 6 * unit)
+    :erase => row.erase(unit, 6 * unit)
+    :erase_gap => row.erase(9 * unit, 6 * unit)
+    :read => _ = row.read(unit, 15 * unit)
+    :first_piece => _ = row.first_piece(unit, 15 * unit)
+  }
+}
+
+// Two values and a fill of two repetitions, each `2 * unit` cells wide.
+fn sample_row(unit: Int) -> Row<Int> {
+  var row = Row<Int>.new()
+  row.write(0, 2 * unit, 1)
+  row.fill(2 * unit, 4 * unit, 2, width: 2 * unit)
+  row.write(6 * unit, 2 * unit, 3)
+  row
+}
+
+fn steps_so_far() -> Int {
+  runtime.read(:test_steps) else panic("tests count their steps")
+}
+
+fn steps_of(call: Call, take row: Row<Int>, unit: Int) -> Int {
+  start = steps_so_far()
+  make(call, edit row, unit)
+  steps_so_far() - start
+}
+
+test "a call takes as many steps for a huge range as for a small one" {
+  call = each(Call.all)
+  unit = each(1 << 10, 1 << 58)
+  small = steps_of(call, sample_row(1), 1)
+  expect small > 0 and steps_of(call, sample_row(unit), unit) == small
+}
+
+test "a call doesn't visit the values outside its ranges" {
+  call = each(Call.all)
+  on_each_side = 20_000
+  var crowded = sample_row(1)
+  for i in 0..on_each_side {
+    crowded.write(-1 - i, 1, 0)
+    crowded.write(16 + i, 1, 0)
+  }
+
+  // Visiting a value takes at least a step.
+  expect steps_of(call, crowded, 1) < on_each_side
+}
