@@ -7,7 +7,12 @@ pub module
 
 must only panic explicitly
 
+import cost
 import ./runs { Runs }
+
+// The most steps that finding a piece may take. Most are a binary search of the largest possible
+// map.
+const steps_per_piece = 500
 
 // The row never compares or copies a value, so T can be any type that holds no borrows.
 pub type Row<T: Owned> { runs: Runs<T> }
@@ -168,6 +173,9 @@ pub fn Row.read(self, offset: Int, size: Int) -> Reading<T> fails RangeError {
     every piece in found { @holds(piece) and @is_longest(piece, offset + size) }
   }
 
+  claim cost.steps()
+    <= steps_per_piece * if succeeds and result is :pieces(found) { max(found.size, 1) } else { 1 }
+
   var pieces = List<Piece<T>>()
   last = last_cell(offset, size) else return :pieces(pieces)
 
@@ -179,6 +187,7 @@ pub fn Row.read(self, offset: Int, size: Int) -> Reading<T> fails RangeError {
   while done < size {
     // The pieces so far are the answer for the first `done` cells.
     invariant 0 < done <= size and covers_exactly(pieces, offset, done)
+    invariant cost.steps() <= steps_per_piece * pieces.size
     decreases size - done
 
     piece = @piece_from(offset + done, last)
@@ -202,6 +211,8 @@ pub fn Row.first_piece(self, offset: Int, size: Int) -> Piece<T>? fails RangeErr
       and @holds(piece)
       and @is_longest(piece, offset + size)
   }
+
+  claim cost.steps() <= steps_per_piece
 
   @piece_from(offset, try last_cell(offset, size))
 }
