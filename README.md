@@ -75,7 +75,7 @@ A call takes a search in a sorted map for each stored fragment that it touches, 
 - A call fails exactly in the cases given above, and then changes nothing. Its error names what's wrong: a bad width before a bad range, and a copy's source before its target.
 - A read takes at most 500 steps for each piece, or in all if it has none, however large the range or the row is. So does `first_piece`. A step is about one pass of a loop, in Stet's model of cost.
 - With `offset_of`, addresses keep their order and distance, and a range is inside the row exactly when it ends by the highest address. `address_of` undoes it (proved.stet).
-- Every call ends, and none of the package's offsets, sizes or widths can overflow.
+- Every call ends, and none of the package's offsets, sizes or widths can overflow. `read` and `first_piece` never panic.
 
 The proofs are checked for rows of Int or of Text, and not for every T. They assume the claims of Stet's sorted map. The count of a row's writes is checked at run time, and would panic at 2^63.
 

@@ -161,6 +161,7 @@ pub fn Row.erase(edit self, offset: Int, size: Int) fails RangeError {
 // Returns the value that a range holds, or else its fragments and gaps.
 pub fn Row.read(self, offset: Int, size: Int) -> Reading<T> fails RangeError {
   claim terminates
+  claim never panics
   claim succeeds == fits(offset, size)
   claim if fails error { error.is_about(offset, size) }
   claim if succeeds { (result is :whole(_)) == @holds_whole(offset, size) }
@@ -202,6 +203,7 @@ pub fn Row.read(self, offset: Int, size: Int) -> Reading<T> fails RangeError {
 // range that has too many pieces to list, as a large fill does.
 pub fn Row.first_piece(self, offset: Int, size: Int) -> Piece<T>? fails RangeError {
   claim terminates
+  claim never panics
   claim succeeds == fits(offset, size)
   claim if fails error { error.is_about(offset, size) }
   claim if succeeds { (result is none) == (size == 0) }

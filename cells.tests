@@ -203,6 +203,32 @@ test "a bad range is refused, and changes nothing" {
   expect shown(row, 0, 8) == "whole a"
 }
 
+const extremes = [lowest, lowest + 1, -2, -1, 0, 1, 2, highest - 1, highest]
+
+fn is_inside(offset: Int, size: Int) -> Bool { size >= 0 and i128(offset) + size - 1 <= highest }
+
+// The claims on these calls are about calls that return, so they wouldn't notice a new `panic`.
+test "no extreme offset, size or width makes a change panic" {
+  var full = Row<Text>.new()
+  full.fill(lowest, highest, "z", width: 3)
+  full.write(-1, 2, "a")
+  full.write(1, highest, "b")
+
+  offset = each(extremes)
+  size = each(extremes)
+  is_valid = is_inside(offset, size)
+  var erased = copy full, written = copy full
+  expect (erased.erase(offset, size) succeeds) == is_valid
+  expect (written.write(offset, size, "c") succeeds) == (is_valid and size >= 1)
+
+  for other in extremes {
+    var filled = copy full, copied = copy full
+    expect (filled.fill(offset, size, "c", width: other) succeeds) == (is_valid and other >= 1)
+    expect (copied.copy_range(offset, other, size) succeeds)
+      == (is_valid and is_inside(other, size))
+  }
+}
+
 test "if both the width and the range are bad, the error is about the width" {
   var row = row_with_a()
   width = each(0, -1, lowest)
