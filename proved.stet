@@ -5,6 +5,7 @@ import ./cells { Piece, Row }
 // Whatever the row held before, a value that's just been written reads back whole.
 pub fn write_then_read(edit row: Row<Text>, offset: Int, width: Int, value: Text) -> Bool {
   claim if width >= 1 and cells.fits(offset, width) { succeeds and result }
+  claim if succeeds { row.holds_whole(offset, width) }
 
   row.write(offset, width, value)
   row.read(offset, width) is :whole(found) and found == value
@@ -13,12 +14,15 @@ pub fn write_then_read(edit row: Row<Text>, offset: Int, width: Int, value: Text
 // Moving a whole value never damages it, even if it lands on some of its own cells.
 pub fn move_value(edit row: Row<Text>, source: Int, target: Int, width: Int) {
   require width >= 1
-  claim if succeeds and (old row).holds_whole(source, width) { row.holds_whole(target, width) }
+  claim succeeds == (cells.fits(source, width) and cells.fits(target, width))
+  claim if succeeds and (old row).holds_whole(source, width) {
+    row.holds_whole(target, width) and identical(row.cell(target), (old row).cell(source))
+  }
 
   row.copy_range(source, target, width)
 }
 
-// If part of a value is saved elsewhere, overwritten and then put back, the value is whole again.
+// If part of a value is saved elsewhere, overwritten and then put back, that value is whole again.
 pub fn damage_then_repair(
   edit row: Row<Text>,
   offset: Int,
@@ -29,7 +33,11 @@ pub fn damage_then_repair(
 ) {
   require size >= 1 and offset <= part and part + size <= offset + width
   require spare + size <= offset or offset + width <= spare
-  claim if succeeds and (old row).holds_whole(offset, width) { row.holds_whole(offset, width) }
+  claim succeeds == (cells.fits(part, size) and cells.fits(spare, size))
+  claim if succeeds { row.write_count() == (old row).write_count() + 1 }
+  claim if succeeds and (old row).holds_whole(offset, width) {
+    row.holds_whole(offset, width) and identical(row.cell(offset), (old row).cell(offset))
+  }
 
   row.copy_range(part, spare, size)
   row.write(part, size, "other")
@@ -46,10 +54,32 @@ pub fn overwrite_part(
   value: Text,
 ) -> Bool {
   require 1 <= size < width and offset <= part and part + size <= offset + width
+  claim if cells.fits(offset, width) { succeeds and result }
   claim if succeeds { result }
 
   row.write(part, size, value)
   row.read(offset, width) is :pieces(_)
+}
+
+// Whatever a range held, it's a single gap once it's been erased.
+pub fn erase_then_read(edit row: Row<Text>, offset: Int, size: Int) -> Bool {
+  claim if size >= 1 and cells.fits(offset, size) { succeeds and result }
+  claim if succeeds {
+    every at in offset..offset + size { row.cell(at) is none }
+  }
+
+  row.erase(offset, size)
+  row.first_piece(offset, size) is some(piece) and piece.size == size and piece.fragment is none
+}
+
+// Two repetitions of a fill never make a whole value between them, even if their cells line up.
+pub fn splice_repetitions(edit row: Row<Text>, offset: Int, size: Int, width: Int, cut: Int) {
+  require 1 <= cut < width and size == 2 * width
+  claim succeeds == cells.fits(offset, size)
+  claim if succeeds { not row.holds_whole(offset, width) }
+
+  row.fill(offset, size, "value", width)
+  row.copy_range(source: offset + width, target: offset, size: cut)
 }
 
 // A piece of a longer read calls itself whole by the same rule as a read does.
