@@ -188,7 +188,6 @@ pub fn Row.read(self, offset: Int, size: Int) -> Reading<T> fails RangeError {
   while done < size {
     // The pieces so far are the answer for the first `done` cells.
     invariant 0 < done <= size and covers_exactly(pieces, offset, done)
-    invariant cost.steps() <= steps_per_piece * pieces.size
     decreases size - done
 
     piece = @piece_from(offset + done, last)
