@@ -1,6 +1,11 @@
 # Notes
 
 ## Open questions about the spec
+- **Should a read refuse a range that has too many pieces to list?** Today it doesn't. A `read` of a
+  huge fill lists every repetition and can run out of memory, which falls short of rule 6. Refusing
+  it would take a limit, and SPEC.md gives none. `first_piece` steps through such a range safely.
+- **Does "values of any type" include those with a `cleanup`, or that are `must finish`?** Here it
+  doesn't. The compiler refuses to store them, since fragments share their value through a Frozen.
 - **What does a fill write?** SPEC.md doesn't say. Here it repeats one value across a range, as
   `memset` does, and each repetition counts as a write of its own. So half of one repetition and
   half of another never make a whole value.
@@ -19,5 +24,6 @@
 ## Other rules
 - A range of size 0 is allowed at any offset. Reading it gives no pieces, and changing it does nothing.
 - A read that has a whole value and anything else, even a gap, returns pieces.
+- A width less than 1 is refused even if the range is empty.
 - If both the width and the range are bad, the error is about the width. If both of a copy's ranges
   are bad, it's about the source.

@@ -38,7 +38,7 @@ demo/main.stet is a longer example.
 ## Calls
 | Call | What it does |
 |-|-|
-| `Row<T>.new()` | Makes a row with nothing in it. Values are never compared or copied, so T can be any type that holds no borrows. |
+| `Row<T>.new()` | Makes a row with nothing in it. Values are never compared or copied, so T can be any type that holds no borrows, unless it has a `cleanup` or is `must finish`. For one of those, store an id. |
 | `write(offset, width, value)` | Stores a value in `width` cells. |
 | `fill(offset, size, value, width = 1)` | Repeats a value across a range, and cuts the last repetition short if it doesn't fit. Each repetition counts as a separate write. |
 | `copy_range(source, target, size)` | Copies a range, gaps included, as though its source had been read first. |
@@ -65,18 +65,30 @@ Pieces and errors hold offsets, so pass those through `address_of`. A size is st
 Don't use `Int.wrap(address)` alone. A range that crosses address 2^63 would be refused, and one that goes past the highest address would run on into address 0.
 
 ## Cost
-A call takes a search in a sorted map for each stored fragment that it touches, and a read takes one for each piece. The number of cells doesn't matter, and a fill is stored as one fragment. A value is freed once none of its cells is left. In a row of a million values, writing or reading one at random takes about a microsecond.
+A call takes a search in a sorted map for each stored fragment that it touches, and a read takes one for each piece. The number of cells doesn't matter, and a fill is stored as one fragment. But `read` lists every repetition of a fill, so reading a huge one in a single call can run out of memory.
+
+A value is freed once none of its cells is left, in the row or in any copy of it. In a row of a million values, writing or reading one at random takes about a microsecond.
 
 ## What's proved
 - A read's pieces cover the range exactly and in order. Each is right about all of its cells, and is as long as it can be. `first_piece` returns such a piece at the start of its range.
 - A read or a piece is reported whole exactly when it has all the cells of one value, from the same write and in order, and no others. The value reported is that one.
 - A write, a fill, a copy or an erase leaves each cell in its range as the table says, even if a copy overlaps itself, and changes no other cell.
-- If part of a value is saved elsewhere, overwritten and put back, the value is whole again (proved.stet).
+- If part of a value is saved elsewhere, overwritten and put back, that value is whole again. Overwriting part of a value always shows, even with an equal value (proved.stet).
 - A call fails exactly in the cases given above, and then changes nothing. Its error names what's wrong: a bad width before a bad range, and a copy's source before its target.
 - A read takes at most 500 steps for each piece, or in all if it has none, however large the range or the row is. So does `first_piece`. A step is about one pass of a loop, in Stet's model of cost.
 - With `offset_of`, addresses keep their order and distance, and a range is inside the row exactly when it ends by the highest address. `address_of` undoes it (proved.stet).
 - Every call ends, and none of the package's offsets, sizes or widths can overflow. `read` and `first_piece` never panic.
 
-The proofs are checked for rows of Int or of Text, and not for every T. They assume the claims of Stet's sorted map. The count of a row's writes is checked at run time, and would panic at 2^63.
+### Where the proofs stop
+- They're checked for rows of Int or of Text, and not for every T. They assume the claims of Stet's sorted map.
+- They assume that memory doesn't run out, which it can in a `read` of a huge fill.
+- What they say of a write, a fill, a copy or an erase covers the calls that don't panic. Two limits are checked at run time, and panic: 2^63 writes to a row, and 2^48 stored fragments.
 
-An error's message and that a copied row is independent are only tested. So is that a value is freed with its last cell, and no sooner (tests/freeing.tests). So is that a call takes as many steps for a huge range as for a small one, and doesn't visit the values outside it (tests/cost.tests). The tests also compare every call with a plain list of cells (tests/model.tests), and run a million values through a built program (test/large.stet). Speed and memory are only measured.
+### What's only tested
+- A value is freed with its last cell, and no sooner (tests/freeing.tests).
+- A write, a fill, a copy or an erase takes as many steps for a huge range as for a small one, and doesn't visit the values outside its ranges (tests/cost.tests).
+- None of those four panics at the extreme offsets, sizes and widths.
+- A copied row is independent.
+- Each error's message.
+
+The tests also compare every call with a plain list of cells (tests/model.tests), and run a million values through a built program (test/large.stet). Time and total memory are only measured.

@@ -14,7 +14,8 @@ import ./runs { Runs }
 // map.
 const steps_per_piece = 500
 
-// The row never compares or copies a value, so T can be any type that holds no borrows.
+// The row never compares or copies a value, so T can be any type that holds no borrows. But values
+// are kept in a Frozen, which can't hold one that has a cleanup or must be finished.
 pub type Row<T: Owned> { runs: Runs<T> }
 
 // What a range holds. It borrows its values from the row.
