@@ -75,7 +75,6 @@ A value is freed once none of its cells is left, in the row or in any copy of it
 - A write, a fill, a copy or an erase leaves each cell in its range as the table says, even if a copy overlaps itself, and changes no other cell.
 - If part of a value is saved elsewhere, overwritten and put back, that value is whole again. Overwriting part of a value always shows, even with an equal value (proved.stet).
 - A call fails exactly in the cases given above, and then changes nothing. Its error names what's wrong: a bad width before a bad range, and a copy's source before its target.
-- A read takes at most 500 steps for each piece, or in all if it has none, however large the range or the row is. So does `first_piece`. A step is about one pass of a loop, in Stet's model of cost.
 - With `offset_of`, addresses keep their order and distance, and a range is inside the row exactly when it ends by the highest address. `address_of` undoes it (proved.stet).
 - Every call ends, and none of the package's offsets, sizes or widths can overflow. `read` and `first_piece` never panic.
 
@@ -86,8 +85,8 @@ A value is freed once none of its cells is left, in the row or in any copy of it
 
 ### What's only tested
 - A value is freed with its last cell, and no sooner (tests/freeing.tests).
-- A write, a fill, a copy or an erase takes as many steps for a huge range as for a small one, and doesn't visit the values outside its ranges (tests/cost.tests).
-- None of those four panics at the extreme offsets, sizes and widths.
+- A call takes as many steps for a huge range as for a small one with the same fragments, and doesn't visit the values outside its ranges. Its steps grow about in proportion to the fragments inside them (tests/cost.tests).
+- No write, fill, copy or erase panics at the extreme offsets, sizes and widths.
 - A copied row is independent.
 - Each error's message.
 

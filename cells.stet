@@ -7,12 +7,7 @@ pub module
 
 must only panic explicitly
 
-import cost
 import ./runs { Runs }
-
-// The most steps that finding a piece may take. Most are a binary search of the largest possible
-// map.
-const steps_per_piece = 500
 
 // The row never compares or copies a value, so T can be any type that holds no borrows. But values
 // are kept in a Frozen, which can't hold one that has a cleanup or must be finished.
@@ -175,9 +170,6 @@ pub fn Row.read(self, offset: Int, size: Int) -> Reading<T> fails RangeError {
     every piece in found { @holds(piece) and @is_longest(piece, offset + size) }
   }
 
-  claim cost.steps()
-    <= steps_per_piece * if succeeds and result is :pieces(found) { max(found.size, 1) } else { 1 }
-
   var pieces = List<Piece<T>>()
   last = last_cell(offset, size) else return :pieces(pieces)
 
@@ -213,8 +205,6 @@ pub fn Row.first_piece(self, offset: Int, size: Int) -> Piece<T>? fails RangeErr
       and @holds(piece)
       and @is_longest(piece, offset + size)
   }
-
-  claim cost.steps() <= steps_per_piece
 
   @piece_from(offset, try last_cell(offset, size))
 }

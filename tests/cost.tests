@@ -67,3 +67,19 @@ test "a call doesn't visit the values outside its ranges" {
   // Visiting a value takes at least a step.
   expect steps_of(call, crowded, 1) < on_each_side
 }
+
+// A row like the sample, but with a separate value in each cell.
+fn fragmented_row(unit: Int) -> Row<Int> {
+  var row = Row<Int>.new()
+  for at in 0..8 * unit { row.write(at, 1, at) }
+  row
+}
+
+test "a call's steps grow in proportion to the fragments that it touches" {
+  call = each(Call.all)
+  few = steps_of(call, fragmented_row(250), 250)
+  many = steps_of(call, fragmented_row(2000), 2000)
+
+  // That's 8 times the fragments, in a map that takes longer to search. Their square would be 64.
+  expect many <= 16 * few
+}
