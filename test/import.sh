@@ -1,5 +1,5 @@
 #!/bin/sh
-# Adds the package to a new project, as README.md says to, and releases a program that imports it.
+# Adds the package to a new project, as README.md says to, and releases programs that import it.
 # An importer's release proves the package's guards again, with fewer facts than this project has.
 set -eu
 
@@ -21,3 +21,60 @@ readme_block stet > src/main.stet
 stet release
 out/main > "$scratch/printed"
 readme_block text | diff - "$scratch/printed"
+
+# A release only checks the code that it reaches, so this program makes every call, on several kinds
+# of value. Its `must terminate` has the release prove that the package's loops end, too.
+cat > src/main.stet <<'END'
+must only panic explicitly
+must terminate
+
+import local/cells { Row }
+
+type Term = number(Int) | sum(Term, Term)
+unique type Ticket { seat: Int }
+
+fn make_every_call<T: Owned>(take first: T, take second: T) {
+  var row = Row<T>.new()
+  row.write(0, 8, first)
+  row.fill(8, 8, second, width: 2)
+  row.copy_range(source: 0, target: 3, size: 8)
+  row.erase(0, 3)
+  piece = row.first_piece(3, 10) else panic("the range isn't empty")
+  if piece.whole() is none or row.read(3, 8) is not :whole(_) { panic("the value isn't whole") }
+}
+
+fn main() {
+  make_every_call<F64>(0.0 / 0.0, 1.5)
+  make_every_call<Int?>(none, some(1))
+  make_every_call<Term>(:number(1), :sum(:number(2), :number(3)))
+  make_every_call(Ticket { seat: 1 }, Ticket { seat: 2 })
+}
+END
+
+for call in $(sed -n 's/^pub fn \([A-Za-z]*\.\)\{0,1\}\([a-z_0-9]*\).*/\2/p' "$package/cells.stet"); do
+  grep -q "\.$call(" src/main.stet || { echo "make_every_call doesn't call $call"; exit 1; }
+done
+
+stet release
+out/main
+
+# This one rests a claim of its own on the package's, for a type that those aren't proved for here.
+cat > src/main.stet <<'END'
+import local/cells { Row }
+
+fn store_and_move(edit row: Row<F64>, value: F64) -> Bool {
+  claim succeeds and result
+
+  row.write(0, 8, value)
+  row.copy_range(source: 0, target: 3, size: 8)
+  row.erase(0, 3)
+  row.read(3, 8) is :whole(_)
+}
+
+fn main() {
+  var row = Row<F64>.new()
+  Console.print("{store_and_move(edit row, 1.5)}")
+}
+END
+
+stet release
