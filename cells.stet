@@ -5,6 +5,8 @@
 
 pub module
 
+// An importer's release proves these guards again, but without our `proved require` lines. So a
+// condition that a guard depends on has to be a plain `require` (test/import.sh).
 must only panic explicitly
 
 import ./runs { Runs }
@@ -217,7 +219,7 @@ pub fn Piece.whole(self) -> read T? {
 
 // Returns the longest piece that starts at `first` and doesn't go beyond `last`.
 fn Row.piece_from(self, first: Int, last: Int) -> Piece<T> {
-  proved require runs.is_range(first, last)
+  require runs.is_range(first, last)
   claim result.offset == first and 1 <= result.size <= last - first + 1
   claim @holds(result)
   claim @is_longest(result, last + 1)

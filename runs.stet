@@ -6,6 +6,9 @@
 
 import sorted { SortedMap }
 
+// Whether `first..=last` has at least one cell, and a size that fits in an Int.
+pub fn is_range(first: Int, last: Int) -> Bool { 0 <= i128(last) - first < Int.max_value() }
+
 // One call that stored a value, which repeats every `width` cells. All the runs that come from it
 // share it, and the value is dropped with the last of them.
 pub data Write<T: Owned> { number: Int, stored: T, width: Int } where width >= 1
@@ -17,7 +20,7 @@ pub data Run<T: Owned> { first: Int, last: Int, write: Frozen<Write<T>>, positio
 
 // Returns the part of this run that's in `first..=last`, which has to overlap it.
 fn Run.clipped(self, first: Int, last: Int) -> Run<T> {
-  proved require first <= last and first <= @last and @first <= last
+  require first <= last and first <= @last and @first <= last
 
   start = max(@first, first)
   Run {
@@ -77,7 +80,7 @@ pub fn Runs.first_in(self, first: Int, last: Int) -> read Run<T>? {
 
 // Makes `first..=last` hold a new write.
 pub fn Runs.fill(edit self, first: Int, last: Int, take value: T, width: Int) {
-  proved require is_range(first, last) and width >= 1
+  require is_range(first, last) and width >= 1
   claim @write_count == old @write_count + 1 and identical(@writes[..old @write_count], old @writes)
   claim identical(@writes[old @write_count].stored, old value)
   claim @writes[old @write_count].width == width
@@ -119,7 +122,7 @@ pub fn Runs.erase(edit self, first: Int, last: Int) {
 
 // Makes the cells from `target` on hold what `first..=last` holds now, gaps included.
 pub fn Runs.copy_range(edit self, first: Int, last: Int, target: Int) {
-  proved require is_range(first, last) and target + (last - first) <= Int.max_value()
+  require is_range(first, last) and target + (last - first) <= Int.max_value()
   claim identical(@writes, old @writes)
   claim every offset: Int {
     @cell(offset) == (old self).cell(
@@ -146,7 +149,7 @@ pub fn Runs.copy_range(edit self, first: Int, last: Int, target: Int) {
 
 // Returns the runs in `first..=last`, cut to that range and moved as if it started at `target`.
 fn Runs.copies_of(self, first: Int, last: Int, target: Int) -> List<Run<T>> {
-  proved require is_range(first, last) and target + (last - first) <= Int.max_value()
+  require is_range(first, last) and target + (last - first) <= Int.max_value()
   claim @are_copies(result, first, last, target)
   claim every offset: Int {
     if first <= offset <= last and @cell(offset) is not none {
@@ -280,9 +283,6 @@ pub spec fn Run.comes_from(self, writes: [Frozen<Write<T>>]) -> Bool {
 spec fn are_apart<T: Owned>(a: Run<T>, b: Run<T>) -> Bool {
   a.last < b.first and not (a.last + 1 == b.first and a.cell(b.first) == b.cell(b.first))
 }
-
-// Whether `first..=last` has at least one cell, and a size that fits in an Int.
-pub spec fn is_range(first: Int, last: Int) -> Bool { 0 <= last - first < Int.max_value() }
 
 pub spec fn Runs.is_gap(self, first: Int, last: Int) -> Bool {
   every offset: Int {
