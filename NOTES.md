@@ -2,8 +2,18 @@
 
 ## Open questions about the spec
 - **Should a read refuse a range that has too many pieces to list?** Today it doesn't. A `read` of a
-  huge fill lists every repetition and can run out of memory, which falls short of rule 6. Refusing
-  it would take a limit, and SPEC.md gives none. `first_piece` steps through such a range safely.
+  huge fill lists every repetition and can run out of memory, which falls short of rule 6. Reading
+  64 Mi cells of a one-cell fill takes 4 GiB. Refusing it would take a limit, and SPEC.md gives
+  none. The other way is for one piece to stand for many repetitions, which changes what every
+  caller reads. `first_piece` steps through such a range safely.
+- **Should a pattern that's spread by copies be stored once?** Today each copy of it is a fragment.
+  So 28 copies that each double a 16-cell fill need 2^28 fragments, or about 15 GiB, which also
+  falls short of rule 6. Storing them once would take a new layout, in which ranges share their
+  fragments.
+- **Should origins be comparable between a row and its copy?** Today they aren't. Both go on
+  numbering their writes from the same count, so an analysis that joins two branches could take
+  different writes for the same one. Telling them apart would take a name for each branch, from the
+  caller.
 - **Does "values of any type" include those with a `cleanup`, or that are `must finish`?** Here it
   doesn't. The compiler refuses to store them, since fragments share their value through a Frozen.
 - **What does a fill write?** SPEC.md doesn't say. Here it repeats one value across a range, as
@@ -20,6 +30,7 @@
 4. A copy behaves as though its source had been read first, however the two ranges overlap.
 5. A write, a fill, a copy or an erase changes all the cells in its range, and no others.
 6. A call that's refused changes nothing, and no offset or size makes the package crash or wrap.
+7. A program that imports the package can be released.
 
 ## Other rules
 - A range of size 0 is allowed at any offset. Reading it gives no pieces, and changing it does nothing.

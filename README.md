@@ -50,7 +50,7 @@ A `Piece` has an `offset`, a `size` and a `fragment`, which is none for a gap. A
 
 Every Int is an offset, including the negative ones. A call fails with a `RangeError`, and changes nothing, if a size is negative, a width is less than 1, or a range goes past the highest Int.
 
-`copy row` makes an independent row that shares the stored values, as for a branch of an analysis. Compare origins only within one row.
+`copy row` makes an independent row that shares the stored values, as for a branch of an analysis. Compare origins only within one row, since different writes made after the copy can have equal origins in the two.
 
 ## Unsigned 64-bit addresses
 Convert addresses with these two functions, which put address 0 at the lowest offset and the highest address at the highest.
@@ -65,7 +65,9 @@ Pieces and errors hold offsets, so pass those through `address_of`. A size is st
 Don't use `Int.wrap(address)` alone. A range that crosses address 2^63 would be refused, and one that goes past the highest address would run on into address 0.
 
 ## Cost
-A call takes a search in a sorted map for each stored fragment that it touches, and a read takes one for each piece. The number of cells doesn't matter, and a fill is stored as one fragment. But `read` lists every repetition of a fill, so reading a huge one in a single call can run out of memory.
+A call takes a search in a sorted map for each stored fragment that it touches, and a read takes one for each piece. The number of cells doesn't matter, and a fill is stored as one fragment. But `read` lists every repetition of a fill, at about 64 bytes each, so reading a huge one in a single call can run out of memory, which stops the program.
+
+A copy stores a fragment for each one in its source. So if you spread a pattern by copying it again and again, memory grows with the number of repetitions. Use `fill` where you can.
 
 A value is freed once none of its cells is left, in the row or in any copy of it. In a row of a million values, writing or reading one at random takes about a microsecond.
 
@@ -80,7 +82,7 @@ A value is freed once none of its cells is left, in the row or in any copy of it
 
 ### Where the proofs stop
 - They're checked for rows of Int or of Text, and not for every T. They assume the claims of Stet's sorted map.
-- They assume that memory doesn't run out, which it can in a `read` of a huge fill.
+- They assume that memory doesn't run out, which it can in the two cases under Cost.
 - What they say of a write, a fill, a copy or an erase covers the calls that don't panic. Two limits are checked at run time, and panic: 2^63 writes to a row, and 2^48 stored fragments.
 
 ### What's only tested
@@ -89,5 +91,6 @@ A value is freed once none of its cells is left, in the row or in any copy of it
 - No write, fill, copy or erase panics at the extreme offsets, sizes and widths.
 - A copied row is independent.
 - Each error's message.
+- A program that imports the package can be released, even with `must terminate` or with claims of its own that rely on these (test/import.sh). One that says `must not panic` can't change a row, because of the two limits above.
 
 The tests also compare every call with a plain list of cells (tests/model.tests), and run a million values through a built program (test/large.stet). Time and total memory are only measured.
