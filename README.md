@@ -79,16 +79,15 @@ A value is freed once none of its cells is left, in the row or in any copy of it
 - A call fails exactly in the cases given above, and then changes nothing. Its error names what's wrong: a bad width before a bad range, and a copy's source before its target.
 - With `offset_of`, addresses keep their order and distance, and a range is inside the row exactly when it ends by the highest address. `address_of` undoes it (proved.stet).
 - Every call ends, and none of the package's offsets, sizes or widths can overflow. `read` and `first_piece` never panic.
+- A write, a fill, a copy or an erase can panic only in its run-time checks of two limits: 2^63 writes to a row, and 2^48 stored fragments (proved.stet, for rows of Text).
 
 ### Where the proofs stop
 - They're checked for rows of Int or of Text, and not for every T. They assume the claims of Stet's sorted map.
 - They assume that memory doesn't run out, which it can in the two cases under Cost.
-- What they say of a write, a fill, a copy or an erase covers the calls that don't panic. Two limits are checked at run time, and panic: 2^63 writes to a row, and 2^48 stored fragments.
 
 ### What's only tested
 - A value is freed with its last cell, and no sooner (tests/freeing.tests).
 - A call takes as many steps for a huge range as for a small one with the same fragments, and doesn't visit the values outside its ranges. Its steps grow about in proportion to the fragments inside them (tests/cost.tests).
-- No write, fill, copy or erase panics at the extreme offsets, sizes and widths.
 - A copied row is independent.
 - Each error's message.
 - A program that imports the package can be released, even with `must terminate` or with claims of its own that rely on these (test/import.sh). One that says `must not panic` can't change a row, because of the two limits above.

@@ -207,7 +207,6 @@ const extremes = [lowest, lowest + 1, -2, -1, 0, 1, 2, highest - 1, highest]
 
 fn is_inside(offset: Int, size: Int) -> Bool { size >= 0 and i128(offset) + size - 1 <= highest }
 
-// The claims on these calls are about calls that return, so they wouldn't notice a new `panic`.
 test "no extreme offset, size or width makes a change panic" {
   var full = Row<Text>.new()
   full.fill(lowest, highest, "z", width: 3)

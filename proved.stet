@@ -1,6 +1,8 @@
 // Rules about several calls, each stated by a function that makes them. This file is only here for
 // its proofs, and the package's users can't import it.
+import sorted
 import ./cells { Piece, Row }
+import ./runs
 
 // Whatever the row held before, a value that's just been written reads back whole.
 pub fn write_then_read(edit row: Row<Text>, offset: Int, width: Int, value: Text) -> Bool {
@@ -80,6 +82,21 @@ pub fn splice_repetitions(edit row: Row<Text>, offset: Int, size: Int, width: In
 
   row.fill(offset, size, "value", width)
   row.copy_range(source: offset + width, target: offset, size: cut)
+}
+
+pub type Change = write | fill | copy_range | erase
+
+// A change panics only if the row has run out of write numbers, or its sorted map has 2^48 entries.
+// The claim names a private function of the map's, so it's kept out of the code that users import.
+pub fn change(edit row: Row<Text>, call: Change, offset: Int, size: Int, other: Int, value: Text) {
+  claim never panics except [runs.out_of_write_numbers, sorted.SortedMap.count_one_more]
+
+  match call {
+    :write => row.write(offset, size, value)
+    :fill => row.fill(offset, size, value, width: other)
+    :copy_range => row.copy_range(source: offset, target: other, size)
+    :erase => row.erase(offset, size)
+  }
 }
 
 // A piece of a longer read calls itself whole by the same rule as a read does.

@@ -95,10 +95,12 @@ pub fn Runs.fill(edit self, first: Int, last: Int, take value: T, width: Int) {
 
   @erase(first, last)
   write = Frozen.of(Write { number: @write_count, stored: value, width })
-  @write_count += 1
+  @write_count = @write_count.checked_add(1) else out_of_write_numbers()
   @writes = proof_only(@writes + [write])
   @add(Run { first, last, write, position: 0 })
 }
+
+pub fn out_of_write_numbers() -> never { panic("a row has run out of numbers for its writes") }
 
 // Empties `first..=last`, and keeps the parts of any runs that stick out of it.
 pub fn Runs.erase(edit self, first: Int, last: Int) {
