@@ -11,6 +11,10 @@ must only panic explicitly
 
 import ./runs { Runs }
 
+// The most pieces that `read` lists. A fill has a piece for each repetition, so without a limit a
+// read of a row that stores almost nothing could use up all memory.
+pub const max_pieces = 4_194_304
+
 // The row never compares or copies a value, so T can be any type that holds no borrows. But values
 // are kept in a Frozen, which can't hold one that has a cleanup or must be finished.
 pub type Row<T: Owned> { runs: Runs<T> }
@@ -33,7 +37,11 @@ pub data Fragment<T: Owned> { value: read T, width: Int, start: Int, origin: Ori
 // writes and fills from 0, and each fill numbers its repetitions from 0.
 pub data Origin { write: Int, repetition: Int }
 
-pub type RangeError = negative_size(Int) | bad_width(Int) | past_end(Int, Int)
+pub type RangeError =
+  | negative_size(Int)
+  | bad_width(Int)
+  | past_end(Int, Int)
+  | too_many_pieces(Int, Int)
 
 RangeError is Shown {
   fn text(self) -> Text {
@@ -41,6 +49,8 @@ RangeError is Shown {
       :negative_size(size) => "a range can't have {size} cells"
       :bad_width(width) => "a value can't be {width} cells wide"
       :past_end(offset, size) => "{size} cells from offset {offset} go past the end of the row"
+      :too_many_pieces(offset, size) =>
+        "{size} cells from offset {offset} have more than {max_pieces} pieces"
     }
   }
 }
@@ -160,13 +170,23 @@ pub fn Row.erase(edit self, offset: Int, size: Int) fails RangeError {
 pub fn Row.read(self, offset: Int, size: Int) -> Reading<T> fails RangeError {
   claim terminates
   claim never panics
-  claim succeeds == fits(offset, size)
-  claim if fails error { error.is_about(offset, size) }
+  claim succeeds == (fits(offset, size) and @piece_count(offset, size) <= max_pieces)
+  claim if fits(offset, size) and (size <= max_pieces or @holds_whole(offset, size)) { succeeds }
+  claim if fails error {
+    if fits(offset, size) {
+      fails :too_many_pieces(offset, size)
+    } else {
+      error.is_about(offset, size)
+    }
+  }
+
   claim if succeeds { (result is :whole(_)) == @holds_whole(offset, size) }
   claim if succeeds and result is :whole(value) {
     @cell(offset) is some(cell) and identical(cell.value, value)
   }
 
+  claim if succeeds and result is :pieces(found) { found.size <= max_pieces }
+  claim if succeeds and result is :pieces(found) { found.size == @piece_count(offset, size) }
   claim if succeeds and result is :pieces(found) { covers_exactly(found, offset, size) }
   claim if succeeds and result is :pieces(found) {
     every piece in found { @holds(piece) and @is_longest(piece, offset + size) }
@@ -278,13 +298,13 @@ pub spec fn fits(offset: Int, size: Int) -> Bool {
   size >= 0 and offset + size - 1 <= Int.max_value()
 }
 
-// Whether this error says what's wrong with a range.
+// Whether this error says why a range isn't inside the row.
 pub spec fn RangeError.is_about(self, offset: Int, size: Int) -> Bool {
   match self {
     :negative_size(given) => given == size and size < 0
     :past_end(start, given) =>
       start == offset and given == size and size > 0 and not fits(offset, size)
-    :bad_width(_) => false
+    :bad_width(_) | :too_many_pieces(_, _) => false
   }
 }
 
@@ -315,6 +335,23 @@ pub spec fn Row.holds(self, piece: Piece<T>) -> Bool {
 pub spec fn Row.is_longest(self, piece: Piece<T>, end: Int) -> Bool {
   next = piece.offset + piece.size
   next == end or not identical(@cell(next), piece.cell(next))
+}
+
+// How many pieces a range has. One begins at its first cell, and at each cell that doesn't continue
+// the one before it.
+pub spec fn Row.piece_count(self, offset: Int, size: Int) -> Int {
+  decreases size
+  claim min(size, 1) <= result <= max(size, 0)
+
+  if size <= 1 { return max(size, 0) }
+  @piece_count(offset, size - 1) + if @continues_at(offset + size - 1) { 0 } else { 1 }
+}
+
+// Whether the cell at `at` and the one before it are both in a gap, or are consecutive cells of one
+// value.
+pub spec fn Row.continues_at(self, at: Int) -> Bool {
+  before = @cell(at - 1) else return @cell(at) is none
+  identical(@cell(at), some(Cell { ..before, index: before.index + 1 }))
 }
 
 // Whether a range has all the cells of one value, from the same write and in order, and no others.

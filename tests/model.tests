@@ -147,6 +147,31 @@ test "a long series of small copies agrees with a plain list of cells" (seed: u8
   }
 }
 
+// The model is far too small to reach the limit, so a fill beside it supplies the other pieces.
+// Each run lists millions, which is why there are so few.
+test "a read is refused exactly when it has more than 4,194,304 pieces" {
+  var rng = random.new(each(1, 2, 3)), row = Row<Bool>.new(), model = Model {}
+  for _ in 0..3 {
+    apply(:fill(rng.below(cell_count), 10, 3, true), edit row, edit model, 0)
+    apply(:write(rng.below(cell_count), 4, true), edit row, edit model, 0)
+    apply(:erase(rng.below(cell_count), 2), edit row, edit model, 0)
+    apply(:copy_range(rng.below(cell_count), rng.below(cell_count), 5), edit row, edit model, 0)
+  }
+
+  total = each(4_194_304, 4_194_305)
+  filled = 2 * (total - model.pieces(0, cell_count).size)
+  is_fill_first = each(false, true)
+  row.fill(if is_fill_first { -filled } else { cell_count }, filled, true, width: 2)
+
+  offset = if is_fill_first { -filled } else { 0 }
+  size = filled + cell_count
+  if total > 4_194_304 {
+    expect row.read(offset, size) fails :too_many_pieces(offset, size)
+  } else {
+    expect row.read(offset, size) is :pieces(pieces) and pieces.size == total
+  }
+}
+
 test "a copy of a row is independent of it" (shared_steps: List<Step>, later_steps: List<Step>) {
   var row = Row<Bool>.new(), model = Model {}
   for step in shared_steps { apply(step, edit row, edit model, 0) }
