@@ -1,11 +1,7 @@
 # Notes
 
 ## Open questions about the spec
-- **Should a read refuse a range that has too many pieces to list?** Today it doesn't. A `read` of a
-  huge fill lists every repetition and can run out of memory, which falls short of rule 6. Reading
-  64 Mi cells of a one-cell fill takes 4 GiB. Refusing it would take a limit, and SPEC.md gives
-  none. The other way is for one piece to stand for many repetitions, which changes what every
-  caller reads. `first_piece` steps through such a range safely.
+None.
 
 ## Rules that must always hold
 1. A read's pieces cover the range that I asked for exactly, in order, and say what each cell holds.
@@ -18,6 +14,9 @@
    one exception is that a row needs memory for the fragments that it stores. A pattern that's
    spread by copies is stored as one fragment for each copy, and no copy is refused for that.
 7. A program that imports the package can be released.
+8. No offset or size makes a read stop my program.
+9. A read of a range that's inside the row is refused exactly when it has more than 4,194,304 pieces.
+10. A read that succeeds covers its whole range. I never get a list that was cut short.
 
 ## Other rules
 - Each repetition of a fill is its own write, so half of one and half of another are never whole.
@@ -29,3 +28,5 @@
 - A width less than 1 is refused even if the range is empty.
 - If both the width and the range are bad, the error is about the width. If both of a copy's ranges
   are bad, it's about the source.
+- A read of a range that isn't inside the row gets that error, however many pieces it has.
+- A refused read takes about as much time and memory as a read at the limit, or less.

@@ -43,14 +43,35 @@ demo/main.stet is a longer example.
 | `fill(offset, size, value, width = 1)` | Repeats a value across a range, and cuts the last repetition short if it doesn't fit. Each repetition counts as a separate write. |
 | `copy_range(source, target, size)` | Copies a range, gaps included, as though its source had been read first. |
 | `erase(offset, size)` | Turns a range into a gap, as if it had never been written. |
-| `read(offset, size)` | Returns `:whole(value)` if the range is exactly one value, and otherwise `:pieces(list)`. |
-| `first_piece(offset, size)` | Returns just the first piece, or none if the range is empty. A fill has a piece for each repetition, so step through a huge one with this. |
+| `read(offset, size)` | Returns `:whole(value)` if the range is exactly one value, and otherwise `:pieces(list)`. It refuses a range that has more than 4,194,304 pieces. |
+| `first_piece(offset, size)` | Returns just the first piece, or none if the range is empty. Use it to step through a range that `read` refuses. |
 
 A `Piece` has an `offset`, a `size` and a `fragment`, which is none for a gap. A `Fragment` has the `value`, its full `width`, the cell of it that the piece begins with (`start`), and an `origin`, which is equal for fragments of the same write. `piece.whole()` returns the value if the piece is all of it. What you read borrows its values from the row, so finish with it, or copy the value, before you change the row.
 
-Every Int is an offset, including the negative ones. A call fails with a `RangeError`, and changes nothing, if a size is negative, a width is less than 1, or a range goes past the highest Int.
+Every Int is an offset, including the negative ones. A call fails with a `RangeError`, and changes nothing, if a size is negative, a width is less than 1, or a range goes past the highest Int. A `read` also fails if its range has too many pieces, as described below.
 
 `copy row` makes an independent row that shares the stored values, as for a branch of an analysis. Compare origins only within one row, since different writes made after the copy can have equal origins in the two.
+
+## Ranges with too many pieces
+`read` lists at most `cells.max_pieces` pieces, which is 4,194,304. If a range is inside the row and has more, the call fails with `:too_many_pieces(offset, size)`, which holds the range that you asked for. You never get part of a list.
+
+The limit is on pieces, and not on cells. A gap is one piece, and so is each repetition of a fill, even one that's cut short. So a range inside the row can always be read if it has at most `max_pieces` cells, or holds one whole value.
+
+If a range is refused, and its size came from the program that you're examining, that size may just be wrong. To see what the range holds anyway, step through it with `first_piece`, which has no limit and builds no list:
+
+```stet
+fn count_gaps(memory: Row<Text>, offset: Int, size: Int) -> Int {
+  var gaps = 0, done = 0
+  while done < size and memory.first_piece(offset + done, size - done) is some(piece) {
+    if piece.fragment is none { gaps += 1 }
+    done += piece.size
+  }
+
+  gaps
+}
+```
+
+That takes time for each piece, so stop once you've seen enough. You can also read the range in shorter parts, but a value that lies across two of them isn't whole in either.
 
 ## Unsigned 64-bit addresses
 Convert addresses with these two functions, which put address 0 at the lowest offset and the highest address at the highest.
@@ -65,25 +86,26 @@ Pieces and errors hold offsets, so pass those through `address_of`. A size is st
 Don't use `Int.wrap(address)` alone. A range that crosses address 2^63 would be refused, and one that goes past the highest address would run on into address 0.
 
 ## Cost
-A call takes a search in a sorted map for each stored fragment that it touches, and a read takes one for each piece. The number of cells doesn't matter, and a fill is stored as one fragment. But `read` lists every repetition of a fill, at about 64 bytes each, so reading a huge one in a single call can run out of memory, which stops the program.
+A call takes a search in a sorted map for each stored fragment that it touches, and a read takes one for each piece. The number of cells doesn't matter, and a fill is stored as one fragment. But `read` lists every repetition of a fill, at about 64 bytes each, so a read at the limit takes about 256 MiB and a tenth of a second. A read that's refused takes no more, however large its range is.
 
-A copy stores a fragment for each one in its source. So if you spread a pattern by copying it again and again, memory grows with the number of repetitions. Use `fill` where you can.
+A copy stores a fragment for each one in its source. So if you spread a pattern by copying it again and again, memory grows with the number of repetitions. No copy is refused for that, so memory can run out, which stops the program. Use `fill` where you can.
 
 A value is freed once none of its cells is left, in the row or in any copy of it. In a row of a million values, writing or reading one at random takes about a microsecond.
 
 ## What's proved
 - A read's pieces cover the range exactly and in order. Each is right about all of its cells, and is as long as it can be. `first_piece` returns such a piece at the start of its range.
+- A read of a range that's inside the row is refused exactly when the range has more than `max_pieces` pieces, so no list is longer than that. It succeeds if the range has at most that many cells, or holds one whole value.
 - A read or a piece is reported whole exactly when it has all the cells of one value, from the same write and in order, and no others. The value reported is that one.
 - A write, a fill, a copy or an erase leaves each cell in its range as the table says, even if a copy overlaps itself, and changes no other cell.
 - If part of a value is saved elsewhere, overwritten and put back, that value is whole again. Overwriting part of a value always shows, even with an equal value (proved.stet).
-- A call fails exactly in the cases given above, and then changes nothing. Its error names what's wrong: a bad width before a bad range, and a copy's source before its target.
+- A call fails exactly in the cases given above, and then changes nothing. Its error names what's wrong: a bad width before a bad range, a bad range before too many pieces, and a copy's source before its target.
 - With `offset_of`, addresses keep their order and distance, and a range is inside the row exactly when it ends by the highest address. `address_of` undoes it (proved.stet).
 - Every call ends, and none of the package's offsets, sizes or widths can overflow. `read` and `first_piece` never panic.
 - A write, a fill, a copy or an erase can panic only in its run-time checks of two limits: 2^63 writes to a row, and 2^48 stored fragments (proved.stet, for rows of Text).
 
 ### Where the proofs stop
 - They're checked for rows of Int or of Text, and not for every T. They assume the claims of Stet's sorted map.
-- They assume that memory doesn't run out, which it can in the two cases under Cost.
+- They assume that memory doesn't run out, so leave room for a read at the limit and for the row's fragments (see Cost).
 
 ### What's only tested
 - A value is freed with its last cell, and no sooner (tests/freeing.tests).

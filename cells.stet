@@ -166,7 +166,8 @@ pub fn Row.erase(edit self, offset: Int, size: Int) fails RangeError {
   @runs.erase(offset, last)
 }
 
-// Returns the value that a range holds, or else its fragments and gaps.
+// Returns the value that a range holds, or else its fragments and gaps. It fails if there are more
+// than `max_pieces` of those, and `first_piece` can then step through them.
 pub fn Row.read(self, offset: Int, size: Int) -> Reading<T> fails RangeError {
   claim terminates
   claim never panics
@@ -196,6 +197,7 @@ pub fn Row.read(self, offset: Int, size: Int) -> Reading<T> fails RangeError {
   last = last_cell(offset, size) else return :pieces(pieces)
 
   var piece = @piece_from(offset, last)
+  proof piece_counts_once(self, offset, piece, piece.size)
   if piece.size == size and piece.whole() is some(value) { return :whole(value) }
 
   var done = piece.size
@@ -203,9 +205,17 @@ pub fn Row.read(self, offset: Int, size: Int) -> Reading<T> fails RangeError {
   while done < size {
     // The pieces so far are the answer for the first `done` cells.
     invariant 0 < done <= size and covers_exactly(pieces, offset, done)
+    invariant pieces.size == @piece_count(offset, done) and pieces.size <= max_pieces
+    invariant done == size or not @continues_at(offset + done)
     decreases size - done
 
+    if pieces.size == max_pieces {
+      proof more_cells_have_no_fewer_pieces(self, offset, done + 1, size)
+      fail RangeError.too_many_pieces(offset, size)
+    }
+
     piece = @piece_from(offset + done, last)
+    proof piece_counts_once(self, offset, piece, piece.size)
     done += piece.size
     pieces.push(piece)
   }
@@ -374,4 +384,20 @@ pub spec fn covers_exactly<T: Owned>(pieces: [Piece<T>], offset: Int, size: Int)
     and every i in 1..pieces.size {
       pieces[i].offset == pieces[i - 1].offset + pieces[i - 1].size
     }
+}
+
+// A range from `offset` gains just one piece by taking in the first `size` cells of the next.
+proof fn piece_counts_once<T: Owned>(row: Row<T>, offset: Int, piece: Piece<T>, size: Int) {
+  require row.holds(piece) and 1 <= size <= piece.size
+  require piece.offset == offset or (piece.offset > offset and not row.continues_at(piece.offset))
+  claim row.piece_count(offset, piece.offset - offset + size)
+    == row.piece_count(offset, piece.offset - offset) + 1
+  decreases size
+
+  if size > 1 { piece_counts_once(row, offset, piece, size - 1) }
+}
+
+proof fn more_cells_have_no_fewer_pieces<T: Owned>(row: Row<T>, offset: Int, few: Int, many: Int) {
+  require 0 <= few <= many
+  claim row.piece_count(offset, few) <= row.piece_count(offset, many)
 }

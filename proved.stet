@@ -56,7 +56,11 @@ pub fn overwrite_part(
   value: Text,
 ) -> Bool {
   require 1 <= size < width and offset <= part and part + size <= offset + width
-  claim if cells.fits(offset, width) { succeeds and result }
+  claim if cells.fits(offset, width) { not row.holds_whole(offset, width) }
+  claim if cells.fits(offset, width) {
+    succeeds == (row.piece_count(offset, width) <= cells.max_pieces)
+  }
+
   claim if succeeds { result }
 
   row.write(part, size, value)
