@@ -251,6 +251,8 @@ test "an error says what was wrong" {
   expect "{RangeError.negative_size(-1)}" == "a range can't have -1 cells"
   expect "{RangeError.bad_width(0)}" == "a value can't be 0 cells wide"
   expect "{RangeError.past_end(7, 9)}" == "9 cells from offset 7 go past the end of the row"
+  expect "{RangeError.too_many_pieces(0, 1 << 30)}"
+    == "1073741824 cells from offset 0 have more than 4194304 pieces"
 }
 
 unique type Ticket { seat: Int }
