@@ -86,7 +86,7 @@ Pieces and errors hold offsets, so pass those through `address_of`. A size is st
 Don't use `Int.wrap(address)` alone. A range that crosses address 2^63 would be refused, and one that goes past the highest address would run on into address 0.
 
 ## Cost
-A call takes a search in a sorted map for each stored fragment that it touches, and a read takes one for each piece. The number of cells doesn't matter, and a fill is stored as one fragment. But `read` lists every repetition of a fill, at about 64 bytes each, so a read at the limit takes about 256 MiB and a tenth of a second. A read that's refused takes no more, however large its range is.
+A call takes a search in a sorted map for each stored fragment that it touches, and a read takes one for each piece. The number of cells doesn't matter, and a fill is stored as one fragment. But `read` lists every repetition of a fill, at about 64 bytes each, so a read at the limit takes about 256 MiB and a tenth of a second. A read that's refused takes about the same, however large its range is.
 
 A copy stores a fragment for each one in its source. So if you spread a pattern by copying it again and again, memory grows with the number of repetitions. No copy is refused for that, so memory can run out, which stops the program. Use `fill` where you can.
 
@@ -110,8 +110,9 @@ A value is freed once none of its cells is left, in the row or in any copy of it
 ### What's only tested
 - A value is freed with its last cell, and no sooner (tests/freeing.tests).
 - A call takes as many steps for a huge range as for a small one with the same fragments, and doesn't visit the values outside its ranges. Its steps grow about in proportion to the fragments inside them (tests/cost.tests).
+- A refused read takes about as many steps and as much memory as a read at the limit (tests/cost.tests).
 - A copied row is independent.
 - Each error's message.
 - A program that imports the package can be released, even with `must terminate` or with claims of its own that rely on these (test/import.sh). One that says `must not panic` can't change a row, because of the two limits above.
 
-The tests also compare every call with a plain list of cells (tests/model.tests), and run a million values through a built program (test/large.stet). Time and total memory are only measured.
+The tests also compare every call with a plain list of cells (tests/model.tests), and run a million values and a read at the limit through a built program (test/large.stet). Time and total memory are only measured.

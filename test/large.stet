@@ -56,4 +56,13 @@ fn main() {
   })
 
   check_pieces(row, Int.min_value(), span, count)
+
+  timed("read as many pieces as the limit allows", () => {
+    check_pieces(row, 0, cells.max_pieces * width, cells.max_pieces)
+  })
+
+  timed("refuse to read half of the row", () => {
+    _ = row.read(0, Int.max_value()) catch :too_many_pieces(_, _) { return }
+    panic("the read wasn't refused")
+  })
 }

@@ -1,6 +1,7 @@
 // Checks what a call's cost depends on, by counting the steps that the test runner sees it take.
 // Unlike a time, that count is the same in every run.
 import runtime
+import sim
 import ../cells { Row }
 
 type Call =
@@ -82,4 +83,23 @@ test "a call's steps grow in proportion to the fragments that it touches" {
 
   // That's 8 times the fragments, in a map that takes longer to search. Their square would be 64.
   expect many <= 16 * few
+}
+
+data Cost { steps: Int, bytes: Int }
+
+fn cost_of(work: fn()) -> Cost {
+  start = steps_so_far()
+  bytes = sim.bytes_allocated(work)
+  Cost { steps: steps_so_far() - start, bytes }
+}
+
+test "a refused read costs about what a read at the limit does, however large its range is" {
+  var row = Row<Int>.new()
+  row.fill(0, Int.max_value(), 0)
+  size = each(cells.max_pieces + 1, Int.max_value())
+  at_limit = cost_of(() => { expect row.read(0, cells.max_pieces) succeeds })
+  refused = cost_of(() => { expect row.read(0, size) fails :too_many_pieces(0, size) })
+
+  // Raising any error, and expecting it, takes about a hundred steps and a hundred bytes.
+  expect refused.steps <= at_limit.steps + 1000 and refused.bytes <= at_limit.bytes + 1000
 }
