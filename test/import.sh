@@ -11,16 +11,17 @@ stet new "$scratch/app" tool empty
 cd "$scratch/app"
 stet add "$package" local/cells
 
-# Prints README.md's first block of code in the given language.
+# Prints one of README.md's blocks of code, given its language and its number among those.
 readme_block() {
-  awk -v fence="\`\`\`$1" 'inside && /^```/ { exit } inside; $0 == fence { inside = 1 }' \
+  awk -v fence="\`\`\`$1" -v wanted="$2" \
+    'inside && /^```/ { exit } inside; $0 == fence && ++seen == wanted { inside = 1 }' \
     "$package/README.md"
 }
 
-readme_block stet > src/main.stet
+readme_block stet 1 > src/main.stet
 stet release
 out/main > "$scratch/printed"
-readme_block text | diff - "$scratch/printed"
+readme_block text 1 | diff - "$scratch/printed"
 
 # A release only checks the code that it reaches, so this program makes every call, on several kinds
 # of value. Its `must terminate` has the release prove that the package's loops end, too.
@@ -58,7 +59,7 @@ done
 stet release
 out/main
 
-# This one rests a claim of its own on the package's, for a type that those aren't proved for here.
+# This one rests claims of its own on the package's, for a type that those aren't proved for here.
 cat > src/main.stet <<'END'
 import local/cells { Row }
 
@@ -71,10 +72,41 @@ fn store_and_move(edit row: Row<F64>, value: F64) -> Bool {
   row.read(3, 8) is :whole(_)
 }
 
+fn read_few_cells(row: Row<F64>, offset: Int, size: Int) -> Bool {
+  claim if cells.fits(offset, size) and size <= cells.max_pieces { succeeds }
+
+  row.read(offset, size) is :whole(_)
+}
+
+fn read_one_value(row: Row<F64>, offset: Int, size: Int) -> Bool {
+  claim if cells.fits(offset, size) and row.holds_whole(offset, size) { succeeds and result }
+
+  row.read(offset, size) is :whole(_)
+}
+
 fn main() {
   var row = Row<F64>.new()
   Console.print("{store_and_move(edit row, 1.5)}")
+  Console.print("{read_few_cells(row, 0, cells.max_pieces)} {read_one_value(row, 3, 8)}")
 }
 END
 
 stet release
+
+# This one handles a refused read as README.md says to.
+cat > src/main.stet <<END
+import local/cells { Row }
+
+$(readme_block stet 2)
+
+fn main() {
+  var memory = Row<Text>.new()
+  memory.fill(0, cells.max_pieces, "zero")
+  _ = memory.read(-1, 1 << 30) catch :too_many_pieces(offset, size) {
+    Console.print("{count_gaps(memory, offset, size)} gaps")
+  }
+}
+END
+
+stet release
+test "$(out/main)" = "2 gaps"
