@@ -15,7 +15,8 @@ None.
    spread by copies is stored as one fragment for each copy, and no copy is refused for that.
 7. A program that imports the package can be released.
 8. No offset or size makes a read stop my program.
-9. A read of a range that's inside the row is refused exactly when it has more than 4,194,304 pieces.
+9. A read of a range that's inside the row is refused exactly when it has more than 4,194,304
+   pieces.
 10. A read that succeeds covers its whole range. I never get a list that was cut short.
 
 ## Other rules

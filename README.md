@@ -86,7 +86,7 @@ Pieces and errors hold offsets, so pass those through `address_of`. A size is st
 Don't use `Int.wrap(address)` alone. A range that crosses address 2^63 would be refused, and one that goes past the highest address would run on into address 0.
 
 ## Cost
-A call takes a search in a sorted map for each stored fragment that it touches, and a read takes one for each piece. The number of cells doesn't matter, and a fill is stored as one fragment. But `read` lists every repetition of a fill, at about 64 bytes each, so a read at the limit takes about 256 MiB and a tenth of a second. A read that's refused takes about the same, however large its range is.
+A call takes a search in a sorted map for each stored fragment that it touches, and a read takes one for each piece. The number of cells doesn't matter, and a fill is stored as one fragment. But `read` lists every repetition of a fill, at about 64 bytes each, so a read at the limit takes about 256 MiB. For a fill, that takes about a tenth of a second. A read that's refused costs about as much as one at the limit, however large its range is.
 
 A copy stores a fragment for each one in its source. So if you spread a pattern by copying it again and again, memory grows with the number of repetitions. No copy is refused for that, so memory can run out, which stops the program. Use `fill` where you can.
 
