@@ -18,11 +18,18 @@ None.
 9. A read of a range that's inside the row is refused exactly when it has more than 4,194,304
    pieces.
 10. A read that succeeds covers its whole range. I never get a list that was cut short.
+11. In a group, a value is whole only if all of its cells come from one write and are in order,
+    whichever rows they came from.
+12. A comparison lists exactly the cells where two rows disagree, and a join keeps exactly those
+    where they agree.
+13. A call on a group changes only the row that I asked it to change, and a refused call changes
+    nothing.
 
 ## Other rules
 - Each repetition of a fill is its own write, so half of one and half of another are never whole.
 - An erased cell is the same as one that was never written, and copying a gap makes a gap.
-- For now, origins are comparable only within one row, and not between a row and its copy.
+- Origins are comparable within a row on its own, or across all the rows of one group. They needn't
+  be comparable between a row or a group and its copy.
 - A row needn't store values that have a `cleanup` or are `must finish`. Storing an id will do.
 - A range of size 0 is allowed at any offset. Reading it gives no pieces, and changing it does nothing.
 - A read that has a whole value and anything else, even a gap, returns pieces.
@@ -31,3 +38,11 @@ None.
   are bad, it's about the source.
 - A read of a range that isn't inside the row gets that error, however many pieces it has.
 - A refused read takes about as much time and memory as a read at the limit, or less.
+- A group's rows are numbered from 0 as they're added, and a dropped row's number is never used again.
+- A missing row's error comes before any other, even for an empty range. If two rows are missing,
+  it's about a copy's source, a comparison's first row, or the row that a join would change.
+- Two rows agree at an offset if both have a gap there, or both hold the same cell of the same write.
+- No two of a comparison's ranges touch, and no comparison is refused for its number of pieces.
+- A join covers every offset, and reports a change only if the row that I join into loses a cell.
+- A copy, a comparison or a join takes time and memory for the stored fragments that it covers, and no
+  call visits a row that it doesn't name. A group's memory doesn't grow with the rows that are gone.
