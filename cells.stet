@@ -1,14 +1,18 @@
 // A row of cells that stores values which span several cells, and remembers which fragments of them
 // survive when they're partly overwritten or copied.
 //
-// Every Int is the offset of a cell, and a range is an offset and a size.
+// Every Int is the offset of a cell, and a range is an offset and a size. group.stet keeps several
+// rows together.
 
 pub module
+
+part group
 
 // An importer's release proves these guards again, but without our `proved require` lines. So a
 // condition that a guard depends on has to be a plain `require` (test/import.sh).
 must only panic explicitly
 
+import sorted { SortedMap }
 import ./runs { Runs }
 
 // The most pieces that `read` lists. A fill has a piece for each repetition, so without a limit a
@@ -33,8 +37,9 @@ pub data Piece<T: Owned> { offset: Int, size: Int, fragment: Fragment<T>? }
 // with, counting from 0.
 pub data Fragment<T: Owned> { value: read T, width: Int, start: Int, origin: Origin }
 
-// Says which write a fragment came from, since two writes may store equal values. A row numbers its
-// writes and fills from 0, and each fill numbers its repetitions from 0.
+// Says which write a fragment came from, since two writes may store equal values. A row on its own,
+// or a whole group, numbers its writes and fills from 0, and each fill numbers its repetitions
+// from 0.
 pub data Origin { write: Int, repetition: Int }
 
 pub type RangeError =

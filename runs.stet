@@ -102,6 +102,12 @@ pub fn Runs.fill(edit self, first: Int, last: Int, take value: T, width: Int) {
 
 pub fn out_of_write_numbers() -> never { panic("a row has run out of numbers for its writes") }
 
+// Takes on the writes of the group that this row is in, so that it numbers its next one after them.
+pub fn Runs.catch_up(edit self, write_count: Int, writes: ProofOnly<List<Frozen<Write<T>>>>) {
+  @write_count = write_count
+  @writes = writes
+}
+
 // Empties `first..=last`, and keeps the parts of any runs that stick out of it.
 pub fn Runs.erase(edit self, first: Int, last: Int) {
   proved require first <= last

@@ -1,0 +1,83 @@
+// A group of rows that number their writes together, so that an origin means the same in them all.
+
+part of cells
+
+pub type Group<T: Owned> {
+  // A sorted map gives back the memory of entries that are removed, which a Map doesn't.
+  rows: SortedMap<Int, Row<T>>,
+  next_row: Int,
+  // A row's own count falls behind these, and catches up only when that row is given new cells. So
+  // a write needn't visit the other rows.
+  write_count: Int,
+  writes: ProofOnly<List<Frozen<runs.Write<T>>>>,
+}
+
+// This isn't a case of RangeError, since programs that use a row on its own may match all of those.
+pub data MissingRow { row: Int }
+
+MissingRow is Shown {
+  fn text(self) -> Text { "there is no row {@row}" }
+}
+
+// Returns a group that has no rows.
+pub fn Group.new() -> Group<T> {
+  Group { rows: SortedMap.new(), next_row: 0, write_count: 0, writes: proof_only([]) }
+}
+
+// Adds an empty row, and returns its number.
+pub fn Group.add_row(edit self) -> Int { @add(Row.new()) }
+
+// Adds a row that holds the same cells as `row`, and returns its number.
+pub fn Group.branch(edit self, row: Int) -> Int fails MissingRow { @add(copy @find(row)) }
+
+// Removes a row. Its number is never used again.
+pub fn Group.drop_row(edit self, row: Int) fails MissingRow {
+  if @rows.remove(row) is none { fail MissingRow { row } }
+}
+
+// Does `Row.write` in one of the rows.
+pub fn Group.write(edit self, row: Int, offset: Int, width: Int, take value: T)
+    fails MissingRow | RangeError {
+  @fill(row, offset, width, value, width)
+}
+
+// Does `Row.fill` in one of the rows.
+pub fn Group.fill(edit self, row: Int, offset: Int, size: Int, take value: T, width: Int = 1)
+    fails MissingRow | RangeError {
+  edit changed = @rows.get(row) else fail MissingRow { row }
+  changed.runs.catch_up(@write_count, @writes)
+  changed.fill(offset, size, value, width)
+  @write_count = changed.runs.write_count
+  @writes = changed.runs.writes
+}
+
+// Does `Row.erase` in one of the rows.
+pub fn Group.erase(edit self, row: Int, offset: Int, size: Int) fails MissingRow | RangeError {
+  edit changed = @rows.get(row) else fail MissingRow { row }
+  changed.erase(offset, size)
+}
+
+// Does `Row.read` in one of the rows.
+pub fn Group.read(self, row: Int, offset: Int, size: Int) -> Reading<T>
+    fails MissingRow | RangeError {
+  @find(row).read(offset, size)
+}
+
+// Does `Row.first_piece` in one of the rows.
+pub fn Group.first_piece(self, row: Int, offset: Int, size: Int) -> Piece<T>?
+    fails MissingRow | RangeError {
+  @find(row).first_piece(offset, size)
+}
+
+fn Group.find(self, row: Int) -> read Row<T> fails MissingRow {
+  @rows.get(row) else fail MissingRow { row }
+}
+
+fn Group.add(edit self, take row: Row<T>) -> Int {
+  number = @next_row
+  @next_row = number.checked_add(1) else out_of_row_numbers()
+  _ = @rows.put(number, row)
+  number
+}
+
+fn out_of_row_numbers() -> never { panic("a group has run out of numbers for its rows") }

@@ -1,0 +1,115 @@
+// Examples of the calls on a group of rows.
+import ../cells { Group, MissingRow, Origin, Piece }
+
+const highest = Int.max_value()
+
+// Describes a read, as in "a[0..2] gap(2) b[0..4]".
+fn shown(group: Group<Text>, row: Int, offset: Int, size: Int) -> Text {
+  match group.read(row, offset, size) {
+    :whole(value) => "whole {value}"
+    :pieces(pieces) => pieces.map(shown_piece).join(" ")
+  }
+}
+
+fn shown_piece(piece: Piece<Text>) -> Text {
+  fragment = piece.fragment else return "gap({piece.size})"
+  "{fragment.value}[{fragment.start}..{fragment.start + piece.size}]"
+}
+
+fn origin_at(group: Group<Text>, row: Int, offset: Int) -> Origin {
+  group.first_piece(row, offset, 1)?.fragment?.origin else panic("that cell is in a gap")
+}
+
+// A group with just row 0, which is empty.
+fn one_row() -> Group<Text> {
+  var group = Group<Text>.new()
+  _ = group.add_row()
+  group
+}
+
+// A group whose row 0 has "p" in cells 0 to 7, and has been branched as row 1.
+fn two_branches() -> Group<Text> {
+  var group = one_row()
+  group.write(0, 0, 8, "p")
+  _ = group.branch(0)
+  group
+}
+
+test "rows are numbered as they're added, and no number is used again" {
+  var group = Group<Text>.new()
+  expect group.read(0, 0, 1) fails MissingRow { row: 0 }
+  expect group.add_row() == 0 and group.branch(0) == 1
+  group.drop_row(1)
+  expect group.branch(1) fails MissingRow { row: 1 }
+  expect group.add_row() == 2
+  expect shown(group, 2, -4, 16) == "gap(16)"
+}
+
+test "a branch holds the same cells, and then goes its own way" {
+  var group = two_branches()
+  group.erase(0, 0, 2)
+  group.fill(1, 6, 4, "f", width: 2)
+  expect shown(group, 0, 0, 10) == "gap(2) p[2..8] gap(2)"
+  expect shown(group, 1, 0, 10) == "p[0..6] f[0..2] f[0..2]"
+}
+
+test "origins are equal exactly when they come from the same write, in any rows" {
+  var group = two_branches()
+  group.fill(0, 8, 16, "x", width: 8)
+  group.fill(1, 8, 16, "x", width: 8)
+  expect origin_at(group, 0, 0) == origin_at(group, 1, 7)
+
+  origins = [(0, 0), (0, 8), (0, 16), (1, 8), (1, 16)].map(((row, at)) => origin_at(group, row, at))
+  expect origins.all(origin => origins.count(other => other == origin) == 1)
+}
+
+test "a missing row comes before any other error, even for an empty range" {
+  var group = two_branches()
+  group.drop_row(0)
+  row = each(0, 2, -1, Int.min_value(), highest)
+  size = each(0, -1, 1, highest)
+  expect group.write(row, 2, size, "a") fails MissingRow { row }
+  expect group.fill(row, 2, size, "a", width: 0) fails MissingRow { row }
+  expect group.erase(row, 2, size) fails MissingRow { row }
+  expect group.read(row, 2, size) fails MissingRow { row }
+  expect group.first_piece(row, 2, size) fails MissingRow { row }
+  expect group.branch(row) fails MissingRow { row }
+  expect group.drop_row(row) fails MissingRow { row }
+  expect shown(group, 1, 0, 8) == "whole p" and group.add_row() == 2
+}
+
+test "a missing row's error says which row" {
+  expect "{MissingRow { row: -7 }}" == "there is no row -7"
+}
+
+test "a row in a group has the errors and the limit of a row on its own" {
+  var group = two_branches()
+  expect group.write(1, 2, 0, "a") fails :bad_width(0)
+  expect group.fill(1, 2, -1, "a", width: -3) fails :bad_width(-3)
+  expect group.fill(1, 2, highest, "a") fails :past_end(2, highest)
+  expect group.erase(1, 2, -1) fails :negative_size(-1)
+  expect group.first_piece(1, 2, highest) fails :past_end(2, highest)
+  expect shown(group, 1, 0, 8) == "whole p"
+
+  group.fill(1, 0, highest, "zero")
+  expect group.read(1, 0, 4_194_305) fails :too_many_pieces(0, 4_194_305)
+}
+
+test "a copy of a group is independent of it" {
+  var group = two_branches(), other = copy group
+  other.write(1, 0, 4, "a")
+  group.drop_row(0)
+  expect group.add_row() == 2 and other.branch(0) == 2
+  expect shown(group, 1, 0, 8) == "whole p" and shown(group, 2, 0, 8) == "gap(8)"
+  expect shown(other, 1, 0, 8) == "a[0..4] p[4..8]" and shown(other, 2, 0, 8) == "whole p"
+}
+
+unique type Ticket { seat: Int }
+
+test "a row can be branched even if its values can't be copied" {
+  var group = Group<Ticket>.new()
+  row = group.add_row()
+  group.write(row, 0, 4, Ticket { seat: 7 })
+  branch = group.branch(row)
+  expect group.read(branch, 0, 4) is :whole(ticket) and ticket.seat == 7
+}
