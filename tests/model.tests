@@ -1,7 +1,7 @@
-// Compares a Row with a plain list that has an entry for each cell. The model is written from the
-// spec, and uses none of the package's code.
+// Compares a Row, and each row of a Group, with a plain list that has an entry for each cell. The
+// model is written from the spec, and uses none of the package's code.
 import random
-import ../cells { Row }
+import ../cells { Group, MissingRow, Row }
 
 const cell_count = 24
 
@@ -101,14 +101,26 @@ fn as_model_piece(piece: cells.Piece<Bool>, base: Int) -> ModelPiece {
 }
 
 fn reads_agree(row: Row<Bool>, model: Model, base: Int, offset: Int, size: Int) -> Bool {
-  expected = model.pieces(offset, size)
-  first = row.first_piece(base + offset, size).map(piece => as_model_piece(piece, base))
-  if first != expected.first() { return false }
+  first = row.first_piece(base + offset, size)
+  model.matches(first, row.read(base + offset, size), base, offset, size)
+}
 
-  match row.read(base + offset, size) {
-    :whole(value) => model.whole(offset, size) == value
-    :pieces(pieces) => model.whole(offset, size) is none
-      and pieces.map(piece => as_model_piece(piece, base)) == expected
+// Whether these are the right first piece and the right reading for a range.
+fn Model.matches(
+  self,
+  first: cells.Piece<Bool>?,
+  reading: cells.Reading<Bool>,
+  base: Int,
+  offset: Int,
+  size: Int,
+) -> Bool {
+  expected = @pieces(offset, size)
+  if first.map(piece => as_model_piece(piece, base)) != expected.first() { return false }
+
+  match reading {
+    :whole(value) => @whole(offset, size) == value
+    :pieces(pieces) =>
+      @whole(offset, size) is none and pieces.map(piece => as_model_piece(piece, base)) == expected
   }
 }
 
@@ -180,4 +192,113 @@ test "a copy of a row is independent of it" (shared_steps: List<Step>, later_ste
   for step in later_steps { apply(step, edit fork, edit fork_model, 0) }
   expect reads_agree(row, model, 0, 0, cell_count)
     and reads_agree(fork, fork_model, 0, 0, cell_count)
+}
+
+// A step names a row by its number, which may not have been added yet, or may have been dropped.
+type RowNumber = Int where 0 <= it < 5
+
+type GroupStep =
+  | add_row
+  | branch(RowNumber)
+  | drop_row(RowNumber)
+  | write(RowNumber, Offset, Width, Bool)
+  | fill(RowNumber, Offset, Offset, Width, Bool)
+  | erase(RowNumber, Offset, Offset)
+
+// A group and its model, which has none for a row that's been dropped.
+type Both { group: Group<Bool>, rows: List<Model?>, write_count: Int = 0, base: Int }
+
+// Starts with two empty rows.
+fn Both.new(base: Int) -> Both {
+  var group = Group<Bool>.new()
+  for _ in 0..2 { _ = group.add_row() }
+  Both { group, rows: [Model {}, Model {}], base }
+}
+
+fn Both.has(self, row: Int) -> Bool { row < @rows.size and @rows[row] is not none }
+fn Both.model(self, row: Int) -> read Model { @rows[row] else panic("that row was dropped") }
+
+// The rows that a step names, starting with the one that its error is about if they're all missing.
+fn GroupStep.rows(self) -> List<Int> {
+  match self {
+    :add_row => []
+    :branch(row) | :drop_row(row) => [row]
+    :write(row, _, _, _) | :fill(row, _, _, _, _) | :erase(row, _, _) => [row]
+  }
+}
+
+// Takes a step in the group and then in the model, with its size cut down to fit in the model.
+fn Both.apply(edit self, step: GroupStep) {
+  match step {
+    :add_row => {
+      expect @group.add_row() == @rows.size
+      @rows.push(Model {})
+    }
+    :branch(row) => {
+      number = @group.branch(row)
+      expect number == @rows.size
+      @rows.push(copy @model(row))
+    }
+    :drop_row(row) => {
+      @group.drop_row(row)
+      @rows[row] = none
+    }
+    :write(row, offset, wanted, value) => {
+      width = min(wanted, cell_count - offset)
+      @group.write(row, @base + offset, width, value)
+      @fill_model(row, offset, width, value, width)
+    }
+    :fill(row, offset, wanted, width, value) => {
+      size = min(wanted, cell_count - offset)
+      @group.fill(row, @base + offset, size, value, width)
+      @fill_model(row, offset, size, value, width)
+    }
+    :erase(row, offset, wanted) => {
+      size = min(wanted, cell_count - offset)
+      @group.erase(row, @base + offset, size)
+      var model = copy @model(row)
+      for at in offset..offset + size { model.cells[at] = none }
+      @rows[row] = model
+    }
+  }
+}
+
+fn Both.fill_model(edit self, row: Int, offset: Int, size: Int, value: Bool, width: Int) {
+  var model = Model { cells: @model(row).cells, write_count: @write_count }
+  model.fill(offset, size, value, width)
+  @write_count = model.write_count
+  @rows[row] = model
+}
+
+// Takes a step, which has to be refused exactly if it names a missing row, and then reads every
+// row.
+fn Both.check(edit self, step: GroupStep) {
+  if step.rows().first_where(row => not @has(row)) is some(missing) {
+    expect @apply(step) fails MissingRow { row: missing }
+  } else {
+    @apply(step)
+  }
+
+  @check_reads(0, cell_count)
+}
+
+fn Both.check_reads(self, offset: Int, size: Int) {
+  for row in 0..=@rows.size {
+    if @has(row) {
+      first = @group.first_piece(row, @base + offset, size)
+      reading = @group.read(row, @base + offset, size)
+      expect @model(row).matches(first, reading, @base, offset, size)
+    } else {
+      expect @group.read(row, @base + offset, size) fails MissingRow { row }
+    }
+  }
+}
+
+test "every row of a group agrees with a plain list of cells" (steps: List<GroupStep>) {
+  var both = Both.new(each(bases))
+  for step in steps { both.check(step) }
+
+  for offset in 0..cell_count {
+    for size in 0..=min(8, cell_count - offset) { both.check_reads(offset, size) }
+  }
 }
