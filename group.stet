@@ -51,6 +51,27 @@ pub fn Group.fill(edit self, row: Int, offset: Int, size: Int, take value: T, wi
   @writes = changed.runs.writes
 }
 
+// Makes the `size` cells from `target` on in `target_row` hold what those from `source` on in
+// `source_row` hold now, gaps included. The rows may be the same, and the ranges may overlap.
+pub fn Group.copy_range(
+  edit self,
+  source_row: Int,
+  source: Int,
+  target_row: Int,
+  target: Int,
+  size: Int,
+) fails MissingRow | RangeError {
+  original = @find(source_row)
+  _ = @find(target_row)  // A missing row comes before a bad range.
+  last = last_cell(source, size) else return
+  target_last = last_cell(target, size) else return
+  copies = original.runs.copies_of(source, last, target)
+
+  edit changed = @rows.get(target_row) else fail MissingRow { row: target_row }
+  changed.runs.catch_up(@write_count, @writes)
+  changed.runs.paste(copies, target, target_last)
+}
+
 // Does `Row.erase` in one of the rows.
 pub fn Group.erase(edit self, row: Int, offset: Int, size: Int) fails MissingRow | RangeError {
   edit changed = @rows.get(row) else fail MissingRow { row }

@@ -139,14 +139,31 @@ pub fn Runs.copy_range(edit self, first: Int, last: Int, target: Int) {
   }
 
   copies = @copies_of(first, last, target)
-  @erase(target, target + (last - first))
+  @paste(copies, target, target + (last - first))
+}
+
+// Makes `first..=last` hold just these runs, which may be copies from another row of its group.
+pub fn Runs.paste(edit self, take copies: List<Run<T>>, first: Int, last: Int) {
+  proved require first <= last and are_in_order(copies)
+  proved require every run in copies {
+    run.comes_from(@writes) and first <= run.first and run.last <= last
+  }
+
+  claim identical(@writes, old @writes) and @agrees_outside(old self, first, last)
+  claim every run in old copies { @holds(run) }
+  claim every offset: Int {
+    if first <= offset <= last and @cell(offset) is not none {
+      any run in old copies { run.covers(offset) }
+    }
+  }
+
+  @erase(first, last)
   spec all = copies
   for done, run in take copies {
-    invariant identical(@writes, old @writes)
-      and @agrees_outside(old self, target, target + (last - first))
+    invariant identical(@writes, old @writes) and @agrees_outside(old self, first, last)
     invariant every i in 0..done { @holds(all[i]) }
     invariant every offset: Int {
-      if target <= offset <= target + (last - first) and @cell(offset) is not none {
+      if first <= offset <= last and @cell(offset) is not none {
         any i in 0..done { all[i].covers(offset) }
       }
     }
@@ -156,7 +173,7 @@ pub fn Runs.copy_range(edit self, first: Int, last: Int, target: Int) {
 }
 
 // Returns the runs in `first..=last`, cut to that range and moved as if it started at `target`.
-fn Runs.copies_of(self, first: Int, last: Int, target: Int) -> List<Run<T>> {
+pub fn Runs.copies_of(self, first: Int, last: Int, target: Int) -> List<Run<T>> {
   require is_range(first, last) and target + (last - first) <= Int.max_value()
   claim @are_copies(result, first, last, target)
   claim every offset: Int {
@@ -333,7 +350,7 @@ spec fn Run.is_copy_of(self, source: Run<T>, first: Int, last: Int, target: Int)
 }
 
 // Whether `copies` are in order, inside the target range, and right about the cells they came from.
-spec fn Runs.are_copies(self, copies: [Run<T>], first: Int, last: Int, target: Int) -> Bool {
+pub spec fn Runs.are_copies(self, copies: [Run<T>], first: Int, last: Int, target: Int) -> Bool {
   (every run in copies {
     run.comes_from(@writes) and target <= run.first and run.last <= target + (last - first)
   })
@@ -342,9 +359,13 @@ spec fn Runs.are_copies(self, copies: [Run<T>], first: Int, last: Int, target: I
         if run.covers(offset) { @cell(first + (offset - target)) == some(run.cell(offset)) }
       }
     })
-    and every j in 0..copies.size {
-      every i in 0..j { copies[i].last < copies[j].first }
-    }
+    and are_in_order(copies)
+}
+
+pub spec fn are_in_order<T: Owned>(runs: [Run<T>]) -> Bool {
+  every j in 0..runs.size {
+    every i in 0..j { runs[i].last < runs[j].first }
+  }
 }
 
 // Whether `joined` is `run` plus cells that have been removed since `before`, and no others were.

@@ -95,6 +95,42 @@ test "a row in a group has the errors and the limit of a row on its own" {
   expect group.read(1, 0, 4_194_305) fails :too_many_pieces(0, 4_194_305)
 }
 
+test "a pointer that's spilled in two halves is whole again, even once its row is dropped" {
+  var group = one_row()
+  expect group.add_row() == 1
+  group.write(0, 0, 8, "pointer")
+  group.copy_range(source_row: 0, source: 4, target_row: 1, target: 104, size: 4)
+  group.copy_range(source_row: 0, source: 0, target_row: 1, target: 100, size: 4)
+  expect shown(group, 1, 100, 8) == "whole pointer"
+
+  group.drop_row(0)
+  expect shown(group, 1, 100, 8) == "whole pointer"
+}
+
+test "a copy can overlap itself in one row, and bring a gap from another" {
+  var group = one_row()
+  expect group.add_row() == 1
+  group.write(0, 0, 8, "p")
+  group.copy_range(source_row: 0, source: 0, target_row: 0, target: 3, size: 8)
+  expect shown(group, 0, 3, 8) == "whole p"
+
+  group.copy_range(source_row: 1, source: 50, target_row: 0, target: 4, size: 2)
+  expect shown(group, 0, 3, 8) == "p[0..1] gap(2) p[3..8]"
+}
+
+test "a copy's errors are about a missing row, then a bad range, and its source first" {
+  var group = two_branches()
+  size = each(0, -1, 1, highest)
+  expect group.copy_range(7, 2, 8, 3, size) fails MissingRow { row: 7 }
+  expect group.copy_range(7, 2, 1, 3, size) fails MissingRow { row: 7 }
+  expect group.copy_range(0, 2, 8, 3, size) fails MissingRow { row: 8 }
+  expect group.copy_range(0, 2, 1, 3, -1) fails :negative_size(-1)
+  expect group.copy_range(0, 2, 1, 3, highest) fails :past_end(2, highest)
+  expect group.copy_range(0, 1, 1, 3, highest) fails :past_end(3, highest)
+  group.copy_range(0, highest, 1, 3, 0)
+  expect shown(group, 0, 0, 8) == "whole p" and shown(group, 1, 0, 8) == "whole p"
+}
+
 test "a copy of a group is independent of it" {
   var group = two_branches(), other = copy group
   other.write(1, 0, 4, "a")

@@ -203,6 +203,7 @@ type GroupStep =
   | drop_row(RowNumber)
   | write(RowNumber, Offset, Width, Bool)
   | fill(RowNumber, Offset, Offset, Width, Bool)
+  | copy_range(RowNumber, Offset, RowNumber, Offset, Offset)
   | erase(RowNumber, Offset, Offset)
 
 // A group and its model, which has none for a row that's been dropped.
@@ -224,6 +225,7 @@ fn GroupStep.rows(self) -> List<Int> {
     :add_row => []
     :branch(row) | :drop_row(row) => [row]
     :write(row, _, _, _) | :fill(row, _, _, _, _) | :erase(row, _, _) => [row]
+    :copy_range(source_row, _, target_row, _, _) => [source_row, target_row]
   }
 }
 
@@ -252,6 +254,16 @@ fn Both.apply(edit self, step: GroupStep) {
       size = min(wanted, cell_count - offset)
       @group.fill(row, @base + offset, size, value, width)
       @fill_model(row, offset, size, value, width)
+    }
+    :copy_range(source_row, source, target_row, target, wanted) => {
+      size = min(wanted, cell_count - max(source, target))
+      @group.copy_range(source_row, @base + source, target_row, @base + target, size)
+      var model = copy @model(target_row)
+      for i in 0..size {
+        model.cells[target + i] = @model(source_row).cells[source + i]
+      }
+
+      @rows[target_row] = model
     }
     :erase(row, offset, wanted) => {
       size = min(wanted, cell_count - offset)
@@ -300,5 +312,27 @@ test "every row of a group agrees with a plain list of cells" (steps: List<Group
 
   for offset in 0..cell_count {
     for size in 0..=min(8, cell_count - offset) { both.check_reads(offset, size) }
+  }
+}
+
+// As for a row on its own, these are mostly short copies that keep the alignment of the values.
+test "a long series of small copies between rows agrees with plain lists of cells" (seed: u8) {
+  var rng = random.new(seed), both = Both.new(each(bases))
+  for _ in 0..2 { both.check(:add_row) }
+  for _ in 0..100 {
+    row = rng.below(4)
+    other = rng.below(4)
+    source = rng.below(cell_count)
+    aligned = rng.below(cell_count / 4) * 4
+    both.check(match rng.below(20) {
+      0 => :write(row, aligned, 4, true)
+      1 => :fill(row, aligned, 8, 4, true)
+      2 => :erase(row, source, 1)
+      3 => :copy_range(row, source, other, rng.below(cell_count), rng.below(cell_count))
+      4 | 5 => :copy_range(row, source, other, source, cell_count - 1)
+      else => :copy_range(row, source, other, aligned + source % 4, 1 + rng.below(3))
+    })
+
+    both.check_reads(aligned, 4)
   }
 }
