@@ -19,6 +19,9 @@ MissingRow is Shown {
   fn text(self) -> Text { "there is no row {@row}" }
 }
 
+// The `size` cells from `offset` on.
+pub data Range { offset: Int, size: Int }
+
 // Returns a group that has no rows.
 pub fn Group.new() -> Group<T> {
   Group { rows: SortedMap.new(), next_row: 0, write_count: 0, writes: proof_only([]) }
@@ -88,6 +91,17 @@ pub fn Group.read(self, row: Int, offset: Int, size: Int) -> Reading<T>
 pub fn Group.first_piece(self, row: Int, offset: Int, size: Int) -> Piece<T>?
     fails MissingRow | RangeError {
   @find(row).first_piece(offset, size)
+}
+
+// Returns the parts of a range where two rows disagree, in order. Each is as long as it can be.
+// Rows agree at an offset if both have a gap there, or both hold the same cell of the same write.
+pub fn Group.compare(self, first_row: Int, second_row: Int, offset: Int, size: Int) -> List<Range>
+    fails MissingRow | RangeError {
+  first = @find(first_row)
+  second = @find(second_row)
+  last = last_cell(offset, size) else return []
+  spans = first.runs.differences(second.runs, offset, last)
+  spans.map(span => Range { offset: span.first, size: span.last - span.first + 1 })
 }
 
 fn Group.find(self, row: Int) -> read Row<T> fails MissingRow {

@@ -207,6 +207,51 @@ pub fn Runs.copies_of(self, first: Int, last: Int, target: Int) -> List<Run<T>> 
   copies
 }
 
+// The cells `first..=last`, which may be more than a size could count.
+pub data Span { first: Int, last: Int } where first <= last
+
+// Returns the parts of `first..=last` where two rows of a group disagree, in order. Each is as long
+// as it can be.
+pub fn Runs.differences(self, other: Runs<T>, first: Int, last: Int) -> List<Span> {
+  require first <= last
+
+  var spans = List<Span>(), start = first
+  loop {
+    decreases last - start
+
+    // Two stretches agree either at every cell that they share, or at none.
+    ours = @stretch_from(start, last)
+    theirs = other.stretch_from(start, ours.last)
+    end = theirs.last
+    if ours.start != theirs.start {
+      if spans.last() is some(previous) and previous.last + 1 == start {
+        spans[spans.size - 1] = Span { first: previous.first, last: end }
+      } else {
+        spans.push(Span { first: start, last: end })
+      }
+    }
+
+    if end == last { return spans }
+    start = end + 1
+  }
+}
+
+// Neighboring cells that are all in a gap or all in one run. For a run, `start` has the number of
+// its write, and which of that write's cells comes first.
+data Stretch { start: (Int, Int)?, last: Int }
+
+// Returns the longest stretch that starts at `first` and doesn't go beyond `last`.
+fn Runs.stretch_from(self, first: Int, last: Int) -> Stretch {
+  require first <= last
+
+  run = @first_in(first, last) else return Stretch { start: none, last }
+  if run.first > first { return Stretch { start: none, last: run.first - 1 } }
+  Stretch {
+    start: (run.write.number, run.position + (first - run.first)),
+    last: min(run.last, last),
+  }
+}
+
 // Stores a run in cells that are empty, as one run with any neighbor that it lines up with.
 fn Runs.add_and_join(edit self, take run: Run<T>) {
   proved require run.comes_from(@writes) and @is_gap(run.first, run.last)

@@ -1,6 +1,7 @@
 // Examples of the calls on a group of rows.
 import ../cells { Group, MissingRow, Origin, Piece }
 
+const lowest = Int.min_value()
 const highest = Int.max_value()
 
 // Describes a read, as in "a[0..2] gap(2) b[0..4]".
@@ -18,6 +19,11 @@ fn shown_piece(piece: Piece<Text>) -> Text {
 
 fn origin_at(group: Group<Text>, row: Int, offset: Int) -> Origin {
   group.first_piece(row, offset, 1)?.fragment?.origin else panic("that cell is in a gap")
+}
+
+// The ranges where two rows disagree, each as an offset and a size.
+fn compared(group: Group<Text>, a: Int, b: Int, offset: Int, size: Int) -> List<(Int, Int)> {
+  group.compare(a, b, offset, size).map(range => (range.offset, range.size))
 }
 
 // A group with just row 0, which is empty.
@@ -66,7 +72,7 @@ test "origins are equal exactly when they come from the same write, in any rows"
 test "a missing row comes before any other error, even for an empty range" {
   var group = two_branches()
   group.drop_row(0)
-  row = each(0, 2, -1, Int.min_value(), highest)
+  row = each(0, 2, -1, lowest, highest)
   size = each(0, -1, 1, highest)
   expect group.write(row, 2, size, "a") fails MissingRow { row }
   expect group.fill(row, 2, size, "a", width: 0) fails MissingRow { row }
@@ -129,6 +135,76 @@ test "a copy's errors are about a missing row, then a bad range, and its source 
   expect group.copy_range(0, 1, 1, 3, highest) fails :past_end(3, highest)
   group.copy_range(0, highest, 1, 3, 0)
   expect shown(group, 0, 0, 8) == "whole p" and shown(group, 1, 0, 8) == "whole p"
+}
+
+test "branches disagree where they made different writes, even of equal values" {
+  var group = two_branches()
+  group.write(0, 8, 8, "x")
+  group.write(1, 8, 8, "x")
+  expect origin_at(group, 0, 0) == origin_at(group, 1, 0)
+  expect origin_at(group, 0, 8) != origin_at(group, 1, 8)
+  expect compared(group, 0, 1, 0, 32) == [(8, 8)]
+
+  group.copy_range(source_row: 1, source: 12, target_row: 0, target: 12, size: 4)
+  expect shown(group, 0, 8, 8) == "x[0..4] x[4..8]"
+  expect origin_at(group, 0, 12) == origin_at(group, 1, 8)
+  expect compared(group, 0, 1, 0, 32) == [(8, 4)]
+}
+
+// Like `two_branches`, but row 1 has lost cells 2 to 5 of "p", and has gained "b" at 10.
+fn diverged_branches() -> Group<Text> {
+  var group = two_branches()
+  group.write(1, 2, 2, "a")
+  group.erase(1, 4, 2)
+  group.write(1, 10, 2, "b")
+  group
+}
+
+test "a comparison's ranges are as long as they can be, within the range that's compared" {
+  var group = diverged_branches()
+  expect compared(group, 0, 1, 0, 16) == [(2, 4), (10, 2)]
+  expect compared(group, 1, 0, 0, 16) == [(2, 4), (10, 2)]
+  expect compared(group, 0, 1, 3, 8) == [(3, 3), (10, 1)]
+  expect compared(group, 1, 1, 0, 16) == []
+
+  group.copy_range(source_row: 0, source: 2, target_row: 1, target: 2, size: 4)
+  expect shown(group, 1, 0, 8) == "whole p"
+  expect compared(group, 0, 1, 0, 16) == [(10, 2)]
+}
+
+// A group whose rows 0, 1 and 2 start with 2^40 cells of "word". Row 1 then has "v" at 4096, and
+// row 2 is moved down by one repetition.
+fn huge_branches() -> Group<Text> {
+  var group = one_row()
+  group.fill(0, 0, 1 << 40, "word", width: 8)
+  expect group.branch(0) == 1 and group.branch(0) == 2
+  group.write(1, 4096, 8, "v")
+  group.copy_range(source_row: 2, source: 8, target_row: 2, target: 0, size: (1 << 40) - 8)
+  group
+}
+
+test "two repetitions of a fill disagree, and a comparison has no limit on pieces" {
+  group = huge_branches()
+  expect compared(group, 0, 1, 0, 1 << 40) == [(4096, 8)]
+  expect compared(group, 0, 2, 0, 1 << 40) == [(0, (1 << 40) - 8)]
+}
+
+test "a comparison can have the largest size, at either end of the row" {
+  var group = two_branches()
+  offset = each(lowest, 1)
+  group.fill(1, offset, highest, "zero")
+  expect compared(group, 0, 1, offset, highest) == [(offset, highest)]
+}
+
+test "a comparison's errors are about its first row, then its second, and then its range" {
+  group = diverged_branches()
+  size = each(0, -1, 1, highest)
+  expect group.compare(7, 8, 2, size) fails MissingRow { row: 7 }
+  expect group.compare(7, 0, 2, size) fails MissingRow { row: 7 }
+  expect group.compare(0, 8, 2, size) fails MissingRow { row: 8 }
+  expect group.compare(0, 0, 2, -1) fails :negative_size(-1)
+  expect group.compare(0, 1, 2, highest) fails :past_end(2, highest)
+  expect compared(group, 0, 1, 2, 0) == []
 }
 
 test "a copy of a group is independent of it" {

@@ -1,7 +1,7 @@
 // Compares a Row, and each row of a Group, with a plain list that has an entry for each cell. The
 // model is written from the spec, and uses none of the package's code.
 import random
-import ../cells { Group, MissingRow, Row }
+import ../cells { Group, MissingRow, Range, Row }
 
 const cell_count = 24
 
@@ -205,6 +205,7 @@ type GroupStep =
   | fill(RowNumber, Offset, Offset, Width, Bool)
   | copy_range(RowNumber, Offset, RowNumber, Offset, Offset)
   | erase(RowNumber, Offset, Offset)
+  | compare(RowNumber, RowNumber, Offset, Offset)
 
 // A group and its model, which has none for a row that's been dropped.
 type Both { group: Group<Bool>, rows: List<Model?>, write_count: Int = 0, base: Int }
@@ -226,6 +227,7 @@ fn GroupStep.rows(self) -> List<Int> {
     :branch(row) | :drop_row(row) => [row]
     :write(row, _, _, _) | :fill(row, _, _, _, _) | :erase(row, _, _) => [row]
     :copy_range(source_row, _, target_row, _, _) => [source_row, target_row]
+    :compare(first_row, second_row, _, _) => [first_row, second_row]
   }
 }
 
@@ -272,7 +274,27 @@ fn Both.apply(edit self, step: GroupStep) {
       for at in offset..offset + size { model.cells[at] = none }
       @rows[row] = model
     }
+    :compare(first_row, second_row, offset, wanted) => {
+      size = min(wanted, cell_count - offset)
+      ranges = @group.compare(first_row, second_row, @base + offset, size)
+      expect ranges.map(range => Range { ..range, offset: range.offset - @base })
+        == @model(first_row).differences(@model(second_row), offset, size)
+    }
   }
+}
+
+fn Model.differences(self, other: Model, offset: Int, size: Int) -> List<Range> {
+  var ranges = List<Range>()
+  for at in offset..offset + size {
+    if @cells[at] == other.cells[at] { continue }
+    if at > offset and @cells[at - 1] != other.cells[at - 1] {
+      ranges[ranges.size - 1].size += 1
+    } else {
+      ranges.push(Range { offset: at, size: 1 })
+    }
+  }
+
+  ranges
 }
 
 fn Both.fill_model(edit self, row: Int, offset: Int, size: Int, value: Bool, width: Int) {
@@ -310,6 +332,12 @@ test "every row of a group agrees with a plain list of cells" (steps: List<Group
   var both = Both.new(each(bases))
   for step in steps { both.check(step) }
 
+  for first_row in 0..5 {
+    for second_row in 0..5 {
+      both.check(:compare(first_row, second_row, 1, cell_count - 1))
+    }
+  }
+
   for offset in 0..cell_count {
     for size in 0..=min(8, cell_count - offset) { both.check_reads(offset, size) }
   }
@@ -334,5 +362,6 @@ test "a long series of small copies between rows agrees with plain lists of cell
     })
 
     both.check_reads(aligned, 4)
+    both.apply(:compare(row, other, rng.below(4), cell_count - 1 - rng.below(4)))
   }
 }
