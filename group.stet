@@ -104,6 +104,17 @@ pub fn Group.compare(self, first_row: Int, second_row: Int, offset: Int, size: I
   spans.map(span => Range { offset: span.first, size: span.last - span.first + 1 })
 }
 
+// Leaves `target_row` with just the cells where it agrees with `source_row`, at every offset, as
+// where two branches meet. Returns whether any of its cells changed.
+pub fn Group.join(edit self, source_row: Int, target_row: Int) -> Bool fails MissingRow {
+  target = @find(target_row)
+  source = @find(source_row)
+  spans = target.runs.differences(source.runs, Int.min_value(), Int.max_value())
+
+  edit changed = @rows.get(target_row) else fail MissingRow { row: target_row }
+  changed.runs.erase_all(spans)
+}
+
 fn Group.find(self, row: Int) -> read Row<T> fails MissingRow {
   @rows.get(row) else fail MissingRow { row }
 }

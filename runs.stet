@@ -128,6 +128,19 @@ pub fn Runs.erase(edit self, first: Int, last: Int) {
   }
 }
 
+// Empties each of the spans, and returns whether any of them held anything.
+pub fn Runs.erase_all(edit self, spans: [Span]) -> Bool {
+  var has_changed = false
+  for span in spans {
+    if @first_in(span.first, span.last) is not none {
+      @erase(span.first, span.last)
+      has_changed = true
+    }
+  }
+
+  has_changed
+}
+
 // Makes the cells from `target` on hold what `first..=last` holds now, gaps included.
 pub fn Runs.copy_range(edit self, first: Int, last: Int, target: Int) {
   require is_range(first, last) and target + (last - first) <= Int.max_value()

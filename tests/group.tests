@@ -207,6 +207,66 @@ test "a comparison's errors are about its first row, then its second, and then i
   expect compared(group, 0, 1, 2, 0) == []
 }
 
+test "a join keeps the cells where two rows agree, and changes only its target" {
+  var group = diverged_branches()
+  expect group.join(source_row: 1, target_row: 0)
+  expect shown(group, 1, 0, 12) == "p[0..2] a[0..2] gap(2) p[6..8] gap(2) b[0..2]"
+  expect shown(group, 0, 0, 12) == "p[0..2] gap(4) p[6..8] gap(4)"
+
+  // The rows still disagree, but only where row 0 has gaps already.
+  expect not group.join(source_row: 1, target_row: 0)
+  expect compared(group, 0, 1, 0, 16) == [(2, 2), (10, 2)]
+}
+
+test "a join of huge fills keeps just the repetition that's still in its place" {
+  var group = huge_branches()
+  expect group.join(source_row: 2, target_row: 0)
+  expect shown(group, 0, 0, 1 << 40) == "gap({(1 << 40) - 8}) word[0..8]"
+}
+
+test "a join covers the lowest and the highest offset" {
+  var group = one_row()
+  group.write(0, lowest, 1, "low")
+  group.write(0, 0, 1, "mid")
+  group.write(0, highest, 1, "high")
+  expect not group.join(source_row: 0, target_row: 0)
+  expect shown(group, 0, lowest, 1) == "whole low" and shown(group, 0, highest, 1) == "whole high"
+
+  expect group.branch(0) == 1
+  group.erase(1, lowest, 1)
+  group.erase(1, highest, 1)
+  expect not group.join(source_row: 0, target_row: 1)
+  expect group.join(source_row: 1, target_row: 0)
+  expect shown(group, 0, lowest, highest) == "gap({highest})"
+  expect shown(group, 0, -1, 3) == "gap(1) mid[0..1] gap(1)"
+  expect shown(group, 0, 1, highest) == "gap({highest})"
+}
+
+test "rows can be joined when they disagree at more cells than a size can count" {
+  var group = two_branches()
+  for offset in [lowest, -1, 1] { group.fill(1, offset, highest, "zero") }
+  expect group.join(source_row: 0, target_row: 1)
+  for offset in [lowest, -1, 1] { expect shown(group, 1, offset, highest) == "gap({highest})" }
+}
+
+test "a dropped row is missing for every call, and refused calls use up no numbers" {
+  var group = one_row()
+  expect group.add_row() == 1
+  group.drop_row(0)
+  expect group.add_row() == 2
+
+  expect group.write(0, 0, 0, "a") fails MissingRow { row: 0 }
+  expect group.read(0, 0, 0) fails MissingRow { row: 0 }
+  expect group.branch(0) fails MissingRow { row: 0 }
+  expect group.drop_row(0) fails MissingRow { row: 0 }
+  expect group.join(source_row: 7, target_row: 0) fails MissingRow { row: 0 }
+  expect group.join(source_row: 7, target_row: 1) fails MissingRow { row: 7 }
+  expect group.copy_range(7, 0, 0, 0, 1) fails MissingRow { row: 7 }
+  expect group.compare(1, 2, 0, -1) fails :negative_size(-1)
+  expect compared(group, 1, 2, 0, 0) == []
+  expect group.add_row() == 3
+}
+
 test "a copy of a group is independent of it" {
   var group = two_branches(), other = copy group
   other.write(1, 0, 4, "a")

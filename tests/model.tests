@@ -206,6 +206,7 @@ type GroupStep =
   | copy_range(RowNumber, Offset, RowNumber, Offset, Offset)
   | erase(RowNumber, Offset, Offset)
   | compare(RowNumber, RowNumber, Offset, Offset)
+  | join(RowNumber, RowNumber)
 
 // A group and its model, which has none for a row that's been dropped.
 type Both { group: Group<Bool>, rows: List<Model?>, write_count: Int = 0, base: Int }
@@ -228,6 +229,7 @@ fn GroupStep.rows(self) -> List<Int> {
     :write(row, _, _, _) | :fill(row, _, _, _, _) | :erase(row, _, _) => [row]
     :copy_range(source_row, _, target_row, _, _) => [source_row, target_row]
     :compare(first_row, second_row, _, _) => [first_row, second_row]
+    :join(source_row, target_row) => [target_row, source_row]
   }
 }
 
@@ -279,6 +281,16 @@ fn Both.apply(edit self, step: GroupStep) {
       ranges = @group.compare(first_row, second_row, @base + offset, size)
       expect ranges.map(range => Range { ..range, offset: range.offset - @base })
         == @model(first_row).differences(@model(second_row), offset, size)
+    }
+    :join(source_row, target_row) => {
+      has_changed = @group.join(source_row, target_row)
+      var model = copy @model(target_row)
+      for at in 0..cell_count {
+        if model.cells[at] != @model(source_row).cells[at] { model.cells[at] = none }
+      }
+
+      expect has_changed == (model.cells != @model(target_row).cells)
+      @rows[target_row] = model
     }
   }
 }
@@ -358,6 +370,7 @@ test "a long series of small copies between rows agrees with plain lists of cell
       2 => :erase(row, source, 1)
       3 => :copy_range(row, source, other, rng.below(cell_count), rng.below(cell_count))
       4 | 5 => :copy_range(row, source, other, source, cell_count - 1)
+      6 => :join(row, other)
       else => :copy_range(row, source, other, aligned + source % 4, 1 + rng.below(3))
     })
 
