@@ -2,7 +2,7 @@
 // Unlike a time, that count is the same in every run.
 import runtime
 import sim
-import ../cells { Row }
+import ../cells { Group, Row }
 
 type Call =
   | write
@@ -102,4 +102,103 @@ test "a refused read costs about what a read at the limit does, however large it
 
   // Raising any error, and expecting it, takes about a hundred steps and a hundred bytes.
   expect refused.steps <= at_limit.steps + 1000 and refused.bytes <= at_limit.bytes + 1000
+}
+
+// Storing even one fragment may make the sorted map allocate a block, of up to 512 entries.
+const block_bytes = 512 * 40
+
+type GroupCall =
+  | write
+  | erase
+  | read
+  | first_piece
+  | copy_within
+  | copy_between
+  | compare
+  | join
+  | join_itself
+  | add_row
+  | branch
+  | drop_row
+
+// Makes a call that names only rows 0 and 1, and whose ranges are within `16 * unit` cells of 0.
+fn make_in_group(call: GroupCall, edit group: Group<Int>, unit: Int) {
+  match call {
+    :write => group.write(0, unit, 6 * unit, 9)
+    :erase => group.erase(0, unit, 6 * unit)
+    :read => _ = group.read(0, unit, unit)
+    :first_piece => _ = group.first_piece(0, unit, 15 * unit)
+    :copy_within => group.copy_range(0, unit, 0, 2 * unit, 6 * unit)
+    :copy_between => group.copy_range(0, unit, 1, 2 * unit, 6 * unit)
+    :compare => _ = group.compare(0, 1, unit, 15 * unit)
+    :join => _ = group.join(source_row: 1, target_row: 0)
+    :join_itself => _ = group.join(source_row: 0, target_row: 0)
+    :add_row => _ = group.add_row()
+    :branch => _ = group.branch(0)
+    :drop_row => group.drop_row(1)
+  }
+}
+
+fn cost_in_group(call: GroupCall, take group: Group<Int>, unit: Int) -> Cost {
+  cost_of(() => make_in_group(call, edit group, unit) catch _ { panic("the call was refused") })
+}
+
+// Two rows that share a fill of `8 * unit` repetitions, and then each overwrite a part of it.
+fn sample_group(unit: Int) -> Group<Int> {
+  var group = Group<Int>.new()
+  group.fill(group.add_row(), 0, 8 * unit, 1)
+  _ = group.branch(0)
+  group.write(0, unit, 2 * unit, 2)
+  group.fill(1, 5 * unit, 2 * unit, 3)
+  group
+}
+
+test "a call on a group costs the same however many cells and repetitions it covers" {
+  call = each(GroupCall.all)
+  unit = each(1 << 10, 1 << 58)
+  small = cost_in_group(call, sample_group(2), 2)
+  expect small.steps > 0 and cost_in_group(call, sample_group(unit), unit) == small
+}
+
+test "a call on a group doesn't visit the rows that it doesn't name" {
+  call = each(GroupCall.all)
+  others = 20_000
+  var crowded = sample_group(1)
+  for _ in 0..others { _ = crowded.branch(0) }
+
+  // Visiting a row takes at least a step.
+  expect cost_in_group(call, crowded, 1).steps < others
+}
+
+test "a call on a group's ranges doesn't visit or copy the values outside them" {
+  call: GroupCall = each(:write, :erase, :read, :first_piece, :copy_within, :copy_between, :compare)
+  on_each_side = 20_000
+  var crowded = sample_group(1)
+  for row in 0..2 {
+    for i in 0..on_each_side {
+      crowded.write(row, -1 - i, 1, 0)
+      crowded.write(row, 16 + i, 1, 0)
+    }
+  }
+
+  // A call may split one of the map's blocks, but a copy of a row would take over a megabyte.
+  cost = cost_in_group(call, crowded, 1)
+  expect cost.steps < on_each_side and cost.bytes < 100_000
+}
+
+// Two rows with a separate value in each of `8 * unit` cells, which agree at every other one.
+fn fragmented_group(unit: Int) -> Group<Int> {
+  var group = Group<Int>.new()
+  row = group.add_row()
+  for at in 0..8 * unit { group.write(row, at, 1, at) }
+  branch = group.branch(row)
+  for at in 0..8 * unit by 2 { group.write(branch, at, 1, at) }
+  group
+}
+
+test "a call on a group costs in proportion to the fragments that it covers" {
+  call = each(GroupCall.all)
+  few = cost_in_group(call, fragmented_group(250), 250)
+  many = cost_in_group(call, fragmented_group(2000), 2000)
+  expect many.steps <= 16 * few.steps and many.bytes <= 16 * few.bytes + block_bytes
 }

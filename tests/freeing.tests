@@ -1,9 +1,9 @@
-// Checks that a row holds a value for just as long as one of its cells is left.
+// Checks that a row or a group holds a value for just as long as one of its cells is left.
 //
 // A row can't store a value with a cleanup, so a drop can't be seen directly. These tests store a
 // Frozen instead, and keep a handle to it. Editing that copies it only if something else holds it.
 import sim
-import ../cells { Row }
+import ../cells { Group, Row }
 
 const value_size = 1024
 
@@ -93,4 +93,49 @@ test "a row holds exactly the values that its cells do" (steps: List<Step>) {
   }
 
   for id in 0..values.size { expect is_held(edit values[id], row) == owners.has(id) }
+}
+
+// Like `is_held`, for a group.
+fn is_held_by_group(edit value: Value, group: Group<Value>) -> Bool {
+  allocated = sim.bytes_allocated(() => value.edit_value(bytes => { bytes[0] += 1 }))
+  expect group.read(-1, 0, 1) fails _  // The group mustn't be freed before this.
+  allocated >= value_size
+}
+
+type Loss = drop_row | erase | write | copy_gap | join
+
+// Takes all of a row's cells from 0 to 7. Row 0 has to be empty.
+fn lose_cells(edit group: Group<Value>, loss: Loss, row: Int) {
+  match loss {
+    :drop_row => group.drop_row(row)
+    :erase => group.erase(row, 0, 8)
+    :write => group.write(row, 0, 8, new_value())
+    :copy_gap => group.copy_range(source_row: 0, source: 0, target_row: row, target: 0, size: 8)
+    :join => _ = group.join(source_row: 0, target_row: row)
+  }
+}
+
+test "a group frees a value once no row holds any of its cells" {
+  loss = each(Loss.all)
+  kept = each(0, 1, 2, 3)
+  var group = Group<Value>.new(), value = new_value()
+  for _ in 0..3 { _ = group.add_row() }
+  group.write(1, 0, 8, value)
+  group.copy_range(source_row: 1, source: 3, target_row: 2, target: 5, size: 1)
+  expect group.branch(1) == 3
+
+  for row in 1..=3 {
+    if row != kept { lose_cells(edit group, loss, row) }
+  }
+
+  expect is_held_by_group(edit value, group) == (kept != 0)
+}
+
+test "a call on a group that stores nothing doesn't keep its value" {
+  var group = Group<Value>.new(), value = new_value()
+  row = group.add_row()
+  group.fill(row, 0, 0, value)
+  expect group.write(row, 0, 0, value) fails :bad_width(0)
+  expect group.write(7, 0, 8, value) fails cells.MissingRow { row: 7 }
+  expect not is_held_by_group(edit value, group)
 }
