@@ -104,6 +104,10 @@ pub fn out_of_write_numbers() -> never { panic("a row has run out of numbers for
 
 // Takes on the writes of the group that this row is in, so that it numbers its next one after them.
 pub fn Runs.catch_up(edit self, write_count: Int, writes: ProofOnly<List<Frozen<Write<T>>>>) {
+  proved require write_count == writes.size and @is_part_of(writes)
+  claim identical(@writes, writes)
+  claim every offset: Int { @cell(offset) == (old self).cell(offset) }
+
   @write_count = write_count
   @writes = writes
 }
@@ -130,9 +134,29 @@ pub fn Runs.erase(edit self, first: Int, last: Int) {
 
 // Empties each of the spans, and returns whether any of them held anything.
 pub fn Runs.erase_all(edit self, spans: [Span]) -> Bool {
+  claim identical(@writes, old @writes)
+  claim every offset: Int {
+    @cell(offset) == if is_in_any(offset, spans) { none } else { (old self).cell(offset) }
+  }
+
+  claim result == any offset: Int { @cell(offset) != (old self).cell(offset) }
+
   var has_changed = false
-  for span in spans {
-    if @first_in(span.first, span.last) is not none {
+  spec var lost = 0  // A cell that has changed, if any has.
+  for done, span in spans {
+    invariant identical(@writes, old @writes)
+    invariant every offset: Int {
+      @cell(offset) == if is_in_any(offset, spans[..done]) { none } else { (old self).cell(offset) }
+    }
+
+    invariant if has_changed {
+      @cell(lost) is none and (old self).cell(lost) is not none
+    } else {
+      identical(self, old self)
+    }
+
+    if @first_in(span.first, span.last) is some(run) {
+      spec lost = max(run.first, span.first)
       @erase(span.first, span.last)
       has_changed = true
     }
@@ -227,9 +251,11 @@ pub data Span { first: Int, last: Int } where first <= last
 // as it can be.
 pub fn Runs.differences(self, other: Runs<T>, first: Int, last: Int) -> List<Span> {
   require first <= last
+  claim @differs_in(other, result, first, last)
 
   var spans = List<Span>(), start = first
   loop {
+    invariant first <= start <= last and @differs_in(other, spans, first, start - 1)
     decreases last - start
 
     // Two stretches agree either at every cell that they share, or at none.
@@ -256,6 +282,17 @@ data Stretch { start: (Int, Int)?, last: Int }
 // Returns the longest stretch that starts at `first` and doesn't go beyond `last`.
 fn Runs.stretch_from(self, first: Int, last: Int) -> Stretch {
   require first <= last
+  claim first <= result.last <= last
+  claim every offset: Int {
+    if first <= offset <= result.last {
+      @cell(offset)
+        == if result.start is some((write, position)) {
+          some(Cell { write, position: position + (offset - first) })
+        } else {
+          none
+        }
+    }
+  }
 
   run = @first_in(first, last) else return Stretch { start: none, last }
   if run.first > first { return Stretch { start: none, last: run.first - 1 } }
@@ -397,6 +434,26 @@ pub spec fn Runs.agrees_outside(self, other: Runs<T>, first: Int, last: Int) -> 
   every offset: Int {
     first <= offset <= last or @cell(offset) == other.cell(offset)
   }
+}
+
+// Whether this row's writes are the first of those that its group has made.
+pub spec fn Runs.is_part_of(self, writes: [Frozen<Write<T>>]) -> Bool {
+  @writes.size <= writes.size and every i in 0..@writes.size { identical(@writes[i], writes[i]) }
+}
+
+pub spec fn is_in_any(offset: Int, spans: [Span]) -> Bool {
+  any span in spans { span.first <= offset <= span.last }
+}
+
+// Whether `spans` are in order, don't touch, and have just the cells of `first..=last` that differ.
+pub spec fn Runs.differs_in(self, other: Runs<T>, spans: [Span], first: Int, last: Int) -> Bool {
+  (every span in spans { first <= span.first and span.last <= last })
+    and (every i in 1..spans.size { spans[i - 1].last + 1 < spans[i].first })
+    and every offset: Int {
+      if first <= offset <= last {
+        is_in_any(offset, spans) == (@cell(offset) != other.cell(offset))
+      }
+    }
 }
 
 // Whether this is the part of `source` that's in `first..=last`, moved along with that range.
