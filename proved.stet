@@ -1,7 +1,7 @@
 // Rules about several calls, each stated by a function that makes them. This file is only here for
 // its proofs, and the package's users can't import it.
 import sorted
-import ./cells { Piece, Row }
+import ./cells { Group, Piece, Row }
 import ./runs
 
 // Whatever the row held before, a value that's just been written reads back whole.
@@ -100,6 +100,132 @@ pub fn change(edit row: Row<Text>, call: Change, offset: Int, size: Int, other: 
     :fill => row.fill(offset, size, value, width: other)
     :copy_range => row.copy_range(source: offset, target: other, size)
     :erase => row.erase(offset, size)
+  }
+}
+
+// A value that's moved to another row in two parts is whole there, even once its own row is
+// dropped.
+pub fn spill_in_parts(
+  edit group: Group<Text>,
+  row: Int,
+  offset: Int,
+  width: Int,
+  cut: Int,
+  other_row: Int,
+  target: Int,
+) {
+  require 1 <= cut < width and row != other_row
+  require offset <= Int.max_value() - cut and target <= Int.max_value() - cut
+  claim if (old group).has(row) and (old group).has(other_row) {
+    succeeds == (cells.fits(offset, width) and cells.fits(target, width))
+  }
+
+  claim if succeeds and (old group).row(row).holds_whole(offset, width) {
+    group.row(other_row).holds_whole(target, width)
+      and identical(group.cell(other_row, target), (old group).cell(row, offset))
+  }
+
+  group.copy_range(row, offset + cut, other_row, target + cut, width - cut)
+  group.copy_range(row, offset, other_row, target, cut)
+  group.drop_row(row)
+}
+
+// Two branches that each write the same value in the same place disagree at all of its cells, and
+// parts of the two never make a whole.
+pub fn splice_branches(
+  edit group: Group<Text>,
+  row: Int,
+  offset: Int,
+  width: Int,
+  cut: Int,
+) -> Int {
+  require 1 <= cut < width
+  claim succeeds == ((old group).has(row) and cells.fits(offset, width))
+  claim if succeeds { not group.row(row).holds_whole(offset, width) }
+  claim if succeeds {
+    every at in offset + cut..offset + width { not group.agree_at(row, result, at) }
+  }
+
+  branch = group.branch(row)
+  group.write(row, offset, width, "value")
+  group.write(branch, offset, width, "value")
+  spec write = (old group).write_count()
+  prove every at in offset..offset + width { group.cell(row, at)?.write == write }
+  prove every at in offset..offset + width { group.cell(branch, at)?.write == write + 1 }
+  group.copy_range(branch, offset, row, offset, cut)
+  prove group.cell(row, offset)?.write == write + 1
+  prove group.cell(row, offset + cut)?.write == write
+  branch
+}
+
+// After a join, a row has nothing that's untrue of either branch, and has lost nothing that's true
+// of both. Joining them again changes nothing, so a loop that waits for that isn't kept going.
+pub fn join_twice(edit group: Group<Text>, source_row: Int, target_row: Int) -> Bool {
+  claim succeeds == ((old group).has(source_row) and (old group).has(target_row))
+  claim if succeeds { not result }
+  claim if succeeds {
+    every at: Int {
+      if identical((old group).cell(source_row, at), (old group).cell(target_row, at)) {
+        identical(group.cell(target_row, at), (old group).cell(target_row, at))
+      } else {
+        group.cell(target_row, at) is none
+      }
+    }
+  }
+
+  _ = group.join(source_row, target_row)
+  prove every at: Int {
+    (old group).agree_at(target_row, source_row, at)
+      == identical((old group).cell(source_row, at), (old group).cell(target_row, at))
+  } by {
+    equal_origins_have_one_value(old group, source_row, at, target_row, at)
+  }
+
+  group.join(source_row, target_row)
+}
+
+// An origin stands for one value, whichever rows hold it.
+pub proof fn equal_origins_have_one_value(
+  group: Group<Text>,
+  a: Int,
+  at_a: Int,
+  b: Int,
+  at_b: Int,
+) {
+  claim if group.cell(a, at_a) is some(first) and group.cell(b, at_b) is some(second) {
+    if first.write == second.write { first.value == second.value and first.width == second.width }
+  }
+}
+
+pub type GroupChange = add_row | branch | drop_row | write | fill | copy_range | erase | join
+
+// A change to a group always ends. It panics only as a row's does, or if it's out of row numbers.
+pub fn change_group(
+  edit group: Group<Text>,
+  call: GroupChange,
+  row: Int,
+  other_row: Int,
+  offset: Int,
+  size: Int,
+  other: Int,
+  value: Text,
+) {
+  claim terminates
+  claim never panics except [
+    runs.out_of_write_numbers,
+    cells.out_of_row_numbers,
+    sorted.SortedMap.count_one_more,
+  ]
+
+  match call {
+    :add_row => _ = group.add_row()
+    :branch => _ = group.branch(row)
+    :drop_row => group.drop_row(row)
+    :write => group.write(row, offset, size, value)
+    :fill => group.fill(row, offset, size, value, width: other)
+    :copy_range => group.copy_range(row, offset, other_row, other, size)
+    :erase => group.erase(row, offset, size)
+    :join => _ = group.join(row, other_row)
   }
 }
 
