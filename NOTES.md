@@ -38,11 +38,3 @@ None.
   are bad, it's about the source.
 - A read of a range that isn't inside the row gets that error, however many pieces it has.
 - A refused read takes about as much time and memory as a read at the limit, or less.
-- A group's rows are numbered from 0 as they're added, and a dropped row's number is never used again.
-- A missing row's error comes before any other, even for an empty range. If two rows are missing,
-  it's about a copy's source, a comparison's first row, or the row that a join would change.
-- Two rows agree at an offset if both have a gap there, or both hold the same cell of the same write.
-- No two of a comparison's ranges touch, and no comparison is refused for its number of pieces.
-- A join covers every offset, and reports a change only if the row that I join into loses a cell.
-- A copy, a comparison or a join takes time and memory for the stored fragments that it covers, and no
-  call visits a row that it doesn't name. A group's memory doesn't grow with the rows that are gone.

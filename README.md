@@ -1,5 +1,5 @@
 # cells
-A row of cells for debuggers and program analyzers that model memory. It stores values of any type that span several cells, and remembers exactly which fragments survive when they're partly overwritten or copied. Fragments that come back together in their original order are the whole value again.
+A row of cells for debuggers and program analyzers that model memory. It stores values of any type that span several cells, and remembers exactly which fragments survive when they're partly overwritten or copied. Fragments that come back together in their original order are the whole value again. A group keeps several rows together, so that you can copy between them, compare them and join them.
 
 Add it to a Stet project with `stet add PATH/TO/THIS/FOLDER local/cells`.
 
@@ -50,7 +50,7 @@ A `Piece` has an `offset`, a `size` and a `fragment`, which is none for a gap. A
 
 Every Int is an offset, including the negative ones. A call fails with a `RangeError`, and changes nothing, if a size is negative, a width is less than 1, or a range goes past the highest Int. A `read` also fails if its range has too many pieces, as described below.
 
-`copy row` makes an independent row that shares the stored values, as for a branch of an analysis. Compare origins only within one row, since different writes made after the copy can have equal origins in the two.
+`copy row` makes an independent row that shares the stored values, as for a branch of an analysis. Compare origins only within one row, since different writes made after the copy can have equal origins in the two. For branches that you'll compare, use a group.
 
 ## Ranges with too many pieces
 `read` lists at most `cells.max_pieces` pieces, which is 4,194,304. If a range is inside the row and has more, the call fails with `:too_many_pieces(offset, size)`, which holds the range that you asked for. You never get part of a list.
@@ -73,6 +73,68 @@ fn count_gaps(memory: Row<Text>, offset: Int, size: Int) -> Int {
 
 That takes time for each piece, so stop once you've seen enough. You can also read the range in shorter parts, but a value that lies across two of them isn't whole in either.
 
+## Groups of rows
+A `Group` holds rows whose origins are comparable: they're equal exactly when they come from the same write, whichever rows hold them. So fragments that come back together are whole again, whichever rows they passed through, and you can tell where two branches agree.
+
+```stet
+import local/cells { Group }
+
+fn main() {
+  var group = Group<Text>.new()
+  taken = group.add_row()
+  group.write(taken, 0, 8, "pointer")
+
+  // Each branch writes an equal value, and one also damages the pointer.
+  not_taken = group.branch(taken)
+  group.write(taken, 16, 4, "count")
+  group.write(not_taken, 16, 4, "count")
+  group.write(not_taken, 2, 2, "flags")
+
+  for range in group.compare(taken, not_taken, 0, 32) {
+    Console.print("they disagree about {range.size} cells at {range.offset}")
+  }
+
+  // The branches meet.
+  Console.print("first join changed it: {group.join(source_row: not_taken, target_row: taken)}")
+  Console.print("second join changed it: {group.join(source_row: not_taken, target_row: taken)}")
+  group.drop_row(not_taken)
+
+  if group.read(taken, 0, 32) is :pieces(pieces) {
+    for piece in pieces {
+      contents = piece.fragment.map(part => "{part.value} from its cell {part.start}") else "a gap"
+      Console.print("{piece.size} cells at {piece.offset}: {contents}")
+    }
+  }
+}
+```
+```text
+they disagree about 2 cells at 2
+they disagree about 4 cells at 16
+first join changed it: true
+second join changed it: false
+2 cells at 0: pointer from its cell 0
+2 cells at 2: a gap
+4 cells at 4: pointer from its cell 4
+24 cells at 8: a gap
+```
+
+| Call | What it does |
+|-|-|
+| `Group<T>.new()` | Makes a group with no rows. |
+| `add_row()` | Adds an empty row, and returns its number. Rows are numbered from 0 as they're added. |
+| `branch(row)` | Adds a row that holds the same cells, and returns its number. |
+| `drop_row(row)` | Removes a row. Its number is never used again. |
+| `write`, `fill`, `erase`, `read`, `first_piece` | Each takes a row's number first, and then has the same arguments, rules, limit and errors as for a row on its own. |
+| `copy_range(source_row, source, target_row, target, size)` | Copies a range from one row to any offset in another, gaps included, as though its source had been read first. |
+| `compare(first_row, second_row, offset, size)` | Returns the parts of a range where two rows disagree, in order, each as a `Range` with an `offset` and a `size`. Each is as long as it can be within your range, so no two touch. There's no limit on pieces. |
+| `join(source_row, target_row)` | Leaves the target row with each cell where the two agree, and a gap at every other offset. Returns whether any of its cells changed. |
+
+Two rows agree at an offset if both have a gap there, or both hold the same cell of the same write. Equal values aren't enough, and nor are two repetitions of one fill. In a copy, a comparison or a join, the two rows may be the same.
+
+A call that names a row that isn't there fails with `MissingRow`, whose `row` is that number, and changes nothing. That comes before any `RangeError`, even for an empty range. If two rows are missing, it's about a copy's source, a comparison's first row, or a join's target.
+
+`copy group` makes an independent group. Don't compare its origins with the original's.
+
 ## Unsigned 64-bit addresses
 Convert addresses with these two functions, which put address 0 at the lowest offset and the highest address at the highest.
 
@@ -92,6 +154,8 @@ A copy stores a fragment for each one in its source. So if you spread a pattern 
 
 A value is freed once none of its cells is left, in the row or in any copy of it. In a row of a million values, writing or reading one at random takes about a microsecond.
 
+In a group, a call also takes a search for each row that it names, and visits no other row. A copy, a comparison or a join takes time and memory for the stored fragments that it covers, which for a join is all those in both rows. With a million values in each row, each takes about a second or less. A branch costs what `copy row` does. A row that's dropped gives back its memory, and a value is freed once no row holds any of its cells.
+
 ## What's proved
 - A read's pieces cover the range exactly and in order. Each is right about all of its cells, and is as long as it can be. `first_piece` returns such a piece at the start of its range.
 - A read of a range that's inside the row is refused exactly when the range has more than `max_pieces` pieces, so no list is longer than that. It succeeds if the range has at most that many cells, or holds one whole value.
@@ -103,6 +167,15 @@ A value is freed once none of its cells is left, in the row or in any copy of it
 - Every call ends, and none of the package's offsets, sizes or widths can overflow. `read` and `first_piece` never panic.
 - A write, a fill, a copy or an erase can panic only in its run-time checks of two limits: 2^63 writes to a row, and 2^48 stored fragments (proved.stet, for rows of Text).
 
+In a group:
+- A row is read, written, filled and erased by the rules above, with the same limit and errors. So a read is whole exactly when it has all the cells of one write, in order, whichever rows they came from.
+- A new write gets an origin that no cell of any row has, and cells with equal origins have the same value. A branch or a copy gives each cell the value and the origin that its source had.
+- A comparison lists exactly the cells where two rows disagree, in ranges that are in order and don't touch.
+- A join keeps exactly the cells where two rows agree, at every offset, and reports a change exactly when a cell changed. The same join again reports none (proved.stet).
+- A value that's copied to another row in two parts is whole there, even once its own row is dropped. Parts of two branches' writes never make a whole, even if their values are equal (proved.stet).
+- A call changes no row but the one that it's asked to, and a new row gets the next number. A call fails exactly in the cases given above, with the error given there, and then every row, cell and next number is as it was.
+- Every call ends. `read`, `first_piece` and `compare` never panic. The others can panic only in their run-time checks of the limits: 2^63 writes to a group, 2^63 rows added, and 2^48 rows at once or fragments in a row (proved.stet, for groups of Text).
+
 ### Where the proofs stop
 - They're checked for rows of Int or of Text, and not for every T. They assume the claims of Stet's sorted map.
 - They assume that memory doesn't run out, so leave room for a read at the limit and for the row's fragments (see Cost).
@@ -111,8 +184,10 @@ A value is freed once none of its cells is left, in the row or in any copy of it
 - A value is freed with its last cell, and no sooner (tests/freeing.tests).
 - A call takes as many steps for a huge range as for a small one with the same fragments, and doesn't visit the values outside its ranges. Its steps grow about in proportion to the fragments inside them (tests/cost.tests).
 - A refused read takes about as many steps and as much memory as a read at the limit (tests/cost.tests).
-- A copied row is independent.
+- A copy, a comparison or a join costs the same however many cells and repetitions it covers, and grows about in proportion to its fragments. No call visits the rows that it doesn't name (tests/cost.tests).
+- A group's memory doesn't grow as rows are branched and dropped (test/large_group.stet).
+- A copied row or group is independent.
 - Each error's message.
-- A program that imports the package can be released, even with `must terminate` or with claims of its own that rely on these (test/import.sh). One that says `must not panic` can't change a row, because of the two limits above.
+- A program that imports the package can be released, even with `must terminate` or with claims of its own that rely on these (test/import.sh and test/import_group.sh). One that says `must not panic` can't change a row or a group, because of the limits above.
 
-The tests also compare every call with a plain list of cells (tests/model.tests), and run a million values and a read at the limit through a built program (test/large.stet). Time and total memory are only measured.
+The tests also compare every call with a plain list of cells (tests/model.tests), and run a million values and a read at the limit through built programs (test/large.stet and test/large_group.stet). Time and total memory are only measured.

@@ -23,6 +23,11 @@ stet release
 out/main > "$scratch/printed"
 readme_block text 1 | diff - "$scratch/printed"
 
+readme_block stet 3 > src/main.stet
+stet release
+out/main > "$scratch/printed"
+readme_block text 2 | diff - "$scratch/printed"
+
 # A release only checks the code that it reaches, so this program makes every call, on several kinds
 # of value. Its `must terminate` has the release prove that the package's loops end, too.
 cat > src/main.stet <<'END'
