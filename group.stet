@@ -194,6 +194,10 @@ pub fn Group.read(self, row: Int, offset: Int, size: Int) -> Reading<T>
   claim never panics
   claim succeeds
     == (@has(row) and fits(offset, size) and @row(row).piece_count(offset, size) <= max_pieces)
+  claim if @has(row) and fits(offset, size) {
+    if size <= max_pieces or @row(row).holds_whole(offset, size) { succeeds }
+  }
+
   claim if not @has(row) { fails MissingRow { row } }
   claim if @has(row) and fails {
     if fits(offset, size) {
@@ -206,6 +210,10 @@ pub fn Group.read(self, row: Int, offset: Int, size: Int) -> Reading<T>
   claim if succeeds { (result is :whole(_)) == @row(row).holds_whole(offset, size) }
   claim if succeeds and result is :whole(value) {
     @cell(row, offset) is some(cell) and identical(cell.value, value)
+  }
+
+  claim if succeeds and result is :pieces(found) {
+    found.size == @row(row).piece_count(offset, size)
   }
 
   claim if succeeds and result is :pieces(found) { covers_exactly(found, offset, size) }
