@@ -153,6 +153,8 @@ pub fn splice_branches(
   prove every at in offset..offset + width { group.cell(row, at)?.write == write }
   prove every at in offset..offset + width { group.cell(branch, at)?.write == write + 1 }
   group.copy_range(branch, offset, row, offset, cut)
+
+  // The cells on either side of the cut now come from different writes.
   prove group.cell(row, offset)?.write == write + 1
   prove group.cell(row, offset + cut)?.write == write
   branch

@@ -198,7 +198,11 @@ pub fn Runs.paste(edit self, take copies: List<Run<T>>, first: Int, last: Int) {
   spec all = copies
   for done, run in take copies {
     invariant identical(@writes, old @writes) and @agrees_outside(old self, first, last)
+
+    // The range holds the runs that have been added so far,
     invariant every i in 0..done { @holds(all[i]) }
+
+    // and nothing else.
     invariant every offset: Int {
       if first <= offset <= last and @cell(offset) is not none {
         any i in 0..done { all[i].covers(offset) }
