@@ -1,7 +1,10 @@
 # Notes
 
 ## Open questions about the spec
-None.
+- If I hand a row and a copy of it to one group, should they agree where they hold a write that was
+  made before the copy? For now they don't: each row that's handed over brings writes of its own. A
+  row can't tell such a write from an equal one that was made after the copy, and taking those for
+  one write would break rule 11. To get rows that agree, hand one over and branch it.
 
 ## Rules that must always hold
 1. A read's pieces cover the range that I asked for exactly, in order, and say what each cell holds.
@@ -24,12 +27,16 @@ None.
     where they agree.
 13. A call on a group changes only the row that I asked it to change, and a refused call changes
     nothing.
+14. Handing a row over to a group loses nothing. What was whole is still whole, and fragments that
+    could have come back together still can.
+15. Handing a row over changes no row that's already in the group, and is never refused.
 
 ## Other rules
 - Each repetition of a fill is its own write, so half of one and half of another are never whole.
 - An erased cell is the same as one that was never written, and copying a gap makes a gap.
 - Origins are comparable within a row on its own, or across all the rows of one group. They needn't
-  be comparable between a row or a group and its copy.
+  be comparable between a row or a group and its copy, or from before a row was handed over to
+  after.
 - A row needn't store values that have a `cleanup` or are `must finish`. Storing an id will do.
 - A range of size 0 is allowed at any offset. Reading it gives no pieces, and changing it does nothing.
 - A read that has a whole value and anything else, even a gap, returns pieces.
