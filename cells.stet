@@ -272,7 +272,7 @@ fn Row.piece_from(self, first: Int, last: Int) -> Piece<T> {
   Piece {
     offset: first,
     size: min(min(run.last, last) - first + 1, width - start),
-    fragment: Fragment { value: run.write.stored, width, start, origin },
+    fragment: Fragment { value: run.write.stored(), width, start, origin },
   }
 }
 
@@ -298,7 +298,7 @@ pub spec fn Row.cell(self, at: Int) -> Cell<T>? {
   cell = @runs.cell(at) else return none
   write = @runs.writes[cell.write]
   some(Cell {
-    value: write.stored,
+    value: write.stored(),
     width: write.width,
     index: cell.position % write.width,
     write: cell.write,

@@ -11,7 +11,29 @@ pub fn is_range(first: Int, last: Int) -> Bool { 0 <= i128(last) - first < Int.m
 
 // One call that stored a value, which repeats every `width` cells. All the runs that come from it
 // share it, and the value is dropped with the last of them.
-pub data Write<T: Owned> { number: Int, stored: T, width: Int } where width >= 1
+pub data Write<T: Owned> { number: Int, storage: Storage<T>, width: Int }
+  where width >= 1, storage is not :shared(original) or original.storage is :own(_)
+
+// A write that's been renumbered shares the original's value, since a copy of the row may still
+// need the old number, and a value needn't be copyable. Keeping the number in each Run would be
+// simpler, but makes every row about a tenth slower.
+pub type Storage<T: Owned> = own(T) | shared(Frozen<Write<T>>)
+
+pub fn Write.stored(self) -> read T {
+  match @storage {
+    :own(value) => value
+    :shared(original) => {
+      :own(value) = original.storage else panic("an original has its own value")
+      value
+    }
+  }
+}
+
+// Returns a write of the same value and width that has another number.
+fn renumber<T: Owned>(write: Frozen<Write<T>>, number: Int) -> Frozen<Write<T>> {
+  original = if write.storage is :shared(earlier) { earlier } else { write }
+  Frozen.of(Write { number, storage: :shared(original), width: write.width })
+}
 
 // Neighboring cells that hold consecutive cells of one write. `position` says which of the write's
 // cells is at `first`.
@@ -82,7 +104,7 @@ pub fn Runs.first_in(self, first: Int, last: Int) -> read Run<T>? {
 pub fn Runs.fill(edit self, first: Int, last: Int, take value: T, width: Int) {
   require is_range(first, last) and width >= 1
   claim @write_count == old @write_count + 1 and identical(@writes[..old @write_count], old @writes)
-  claim identical(@writes[old @write_count].stored, old value)
+  claim identical(@writes[old @write_count].stored(), old value)
   claim @writes[old @write_count].width == width
   claim every offset: Int {
     @cell(offset)
@@ -94,7 +116,7 @@ pub fn Runs.fill(edit self, first: Int, last: Int, take value: T, width: Int) {
   }
 
   @erase(first, last)
-  write = Frozen.of(Write { number: @write_count, stored: value, width })
+  write = Frozen.of(Write { number: @write_count, storage: :own(value), width })
   @write_count = @write_count.checked_add(1) else out_of_write_numbers()
   @writes = proof_only(@writes + [write])
   @add(Run { first, last, write, position: 0 })
