@@ -39,7 +39,8 @@ pub data Fragment<T: Owned> { value: read T, width: Int, start: Int, origin: Ori
 
 // Says which write a fragment came from, since two writes may store equal values. A row on its own,
 // or a whole group, numbers its writes and fills from 0, and each fill numbers its repetitions
-// from 0.
+// from 0. When a group adopts a row, the writes that are left in it take the group's next numbers,
+// in order of their lowest cells.
 pub data Origin { write: Int, repetition: Int }
 
 pub type RangeError =

@@ -41,6 +41,15 @@ pub fn Group.add_row(edit self) -> Int {
   @add(Row.new())
 }
 
+// Adds a row that was on its own, and returns its number. Its writes get origins that are new to
+// the group, even if a copy of it was handed over before.
+pub fn Group.adopt_row(edit self, take row: Row<T>) -> Int {
+  adopted = Row { runs: row.runs.renumbered(@next_write, @writes) }
+  @next_write = adopted.runs.write_count
+  @writes = adopted.runs.writes
+  @add(adopted)
+}
+
 // Adds a row that holds the same cells as `row`, and returns its number.
 pub fn Group.branch(edit self, row: Int) -> Int fails MissingRow {
   claim if (old self).has(row) { succeeds } else { fails MissingRow { row } }

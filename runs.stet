@@ -117,9 +117,14 @@ pub fn Runs.fill(edit self, first: Int, last: Int, take value: T, width: Int) {
 
   @erase(first, last)
   write = Frozen.of(Write { number: @write_count, storage: :own(value), width })
+  @count_write(write)
+  @add(Run { first, last, write, position: 0 })
+}
+
+// Records a write that has taken the next number.
+fn Runs.count_write(edit self, write: Frozen<Write<T>>) {
   @write_count = @write_count.checked_add(1) else out_of_write_numbers()
   @writes = proof_only(@writes + [write])
-  @add(Run { first, last, write, position: 0 })
 }
 
 pub fn out_of_write_numbers() -> never { panic("a row has run out of numbers for its writes") }
@@ -132,6 +137,31 @@ pub fn Runs.catch_up(edit self, write_count: Int, writes: ProofOnly<List<Frozen<
 
   @write_count = write_count
   @writes = writes
+}
+
+// Returns a row with the same cells, whose writes are numbered after those that a group has made.
+// Only those that still have a cell get a number, so a row's past can't use up the group's numbers.
+pub fn Runs.renumbered(
+  self,
+  write_count: Int,
+  writes: ProofOnly<List<Frozen<Write<T>>>>,
+) -> Runs<T> {
+  proved require write_count == writes.size
+
+  var row = Runs { by_last: SortedMap.new(), write_count, writes }
+  var by_old_number = Map<Int, Frozen<Write<T>>>()
+  for entry in @by_last.iter() {
+    run = entry.value
+    if not by_old_number.has(run.write.number) {
+      write = renumber(run.write, row.write_count)
+      row.count_write(write)
+      by_old_number[run.write.number] = write
+    }
+
+    row.add(Run { ..run, write: by_old_number[run.write.number] })
+  }
+
+  row
 }
 
 // Empties `first..=last`, and keeps the parts of any runs that stick out of it.

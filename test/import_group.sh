@@ -16,14 +16,17 @@ cat > src/main.stet <<'END'
 must only panic explicitly
 must terminate
 
-import local/cells { Group }
+import local/cells { Group, Row }
 
 unique type Ticket { seat: Int }
 
-fn make_every_call<T: Owned>(take first: T, take second: T) {
-  var group = Group<T>.new()
+fn make_every_call<T: Owned>(take first: T, take second: T, take third: T) {
+  var group = Group<T>.new(), loaded = Row<T>.new()
   row = group.add_row()
   group.write(row, 0, 8, first)
+  loaded.write(0, 8, third)
+  adopted = group.adopt_row(loaded)
+  if group.read(adopted, 0, 8) is not :whole(_) { panic("the adopted value isn't whole") }
   branch = group.branch(row)
   group.fill(branch, 8, 8, second, width: 2)
   group.erase(branch, 0, 3)
@@ -36,8 +39,8 @@ fn make_every_call<T: Owned>(take first: T, take second: T) {
 }
 
 fn main() {
-  make_every_call<F64>(0.0 / 0.0, 1.5)
-  make_every_call(Ticket { seat: 1 }, Ticket { seat: 2 })
+  make_every_call<F64>(0.0 / 0.0, 1.5, 2.5)
+  make_every_call(Ticket { seat: 1 }, Ticket { seat: 2 }, Ticket { seat: 3 })
 }
 END
 

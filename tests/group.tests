@@ -1,5 +1,5 @@
 // Examples of the calls on a group of rows.
-import ../cells { Group, MissingRow, Origin, Piece }
+import ../cells { Group, MissingRow, Origin, Piece, Row }
 
 const lowest = Int.min_value()
 const highest = Int.max_value()
@@ -284,4 +284,108 @@ test "a row can be branched even if its values can't be copied" {
   group.write(row, 0, 4, Ticket { seat: 7 })
   branch = group.branch(row)
   expect group.read(branch, 0, 4) is :whole(ticket) and ticket.seat == 7
+}
+
+test "a row that's handed over has the same values and gaps" {
+  var group = Group<Text>.new(), row = Row<Text>.new()
+  row.write(0, 8, "pointer")
+  row.write(16, 2, "flags")
+  expect group.adopt_row(row) == 0
+  expect shown(group, 0, 0, 8) == "whole pointer"
+  expect shown(group, 0, 0, 20) == "pointer[0..8] gap(8) flags[0..2] gap(2)"
+}
+
+test "fragments that were apart when their row was handed over can come back together" {
+  var group = Group<Text>.new(), row = Row<Text>.new()
+  row.write(0, 8, "p")
+  row.copy_range(source: 2, target: 100, size: 2)
+  row.write(2, 2, "x")
+  expect group.adopt_row(row) == 0
+  expect shown(group, 0, 0, 8) == "p[0..2] x[0..2] p[4..8]"
+
+  group.copy_range(source_row: 0, source: 100, target_row: 0, target: 2, size: 2)
+  expect shown(group, 0, 0, 8) == "whole p"
+}
+
+test "an empty row can be handed over, and gets the next number" {
+  var group = one_row()
+  expect group.add_row() == 1
+  group.drop_row(1)
+  expect group.adopt_row(Row.new()) == 2
+  expect shown(group, 2, 0, 4) == "gap(4)"
+  expect group.add_row() == 3
+}
+
+test "a row that's handed over can be branched, compared and joined" {
+  var group = Group<Text>.new(), row = Row<Text>.new()
+  row.write(0, 8, "p")
+  row.write(8, 8, "q")
+  expect group.adopt_row(row) == 0 and group.branch(0) == 1
+  group.erase(1, 4, 8)
+  expect compared(group, 0, 1, 0, 32) == [(4, 8)]
+  expect group.join(source_row: 1, target_row: 0)
+  expect shown(group, 0, 0, 16) == "p[0..4] gap(8) q[4..8]"
+}
+
+test "a huge fill can be handed over" {
+  var group = Group<Text>.new(), row = Row<Text>.new()
+  row.fill(0, 1 << 40, "word", width: 8)
+  row.erase(4096, 4)
+  expect group.adopt_row(row) == 0
+  expect shown(group, 0, 4088, 16) == "word[0..8] gap(4) word[4..8]"
+  expect origin_at(group, 0, 4088) != origin_at(group, 0, 4100)
+}
+
+test "a copy that's handed over is independent of the row that's kept, at both ends" {
+  var group = Group<Text>.new(), kept = Row<Text>.new()
+  kept.write(lowest, 1, "low")
+  kept.write(highest, 1, "high")
+  expect group.adopt_row(copy kept) == 0
+  expect shown(group, 0, lowest, 1) == "whole low" and shown(group, 0, highest, 1) == "whole high"
+
+  group.erase(0, lowest, 1)
+  kept.erase(highest, 1)
+  expect shown(group, 0, lowest, 1) == "gap(1)" and shown(group, 0, highest, 1) == "whole high"
+  expect kept.read(lowest, 1) is :whole(value) and value == "low"
+  expect kept.read(highest, 1) is :pieces(_)
+}
+
+test "a write that's handed over isn't taken for one that the group made before or after" {
+  var group = two_branches(), row = Row<Text>.new()
+  row.write(0, 8, "p")
+  expect group.adopt_row(row) == 2
+  group.write(1, 0, 8, "p")
+
+  other = each(0, 1)
+  expect shown(group, other, 0, 8) == "whole p" and compared(group, other, 2, 0, 16) == [(0, 8)]
+  group.copy_range(source_row: other, source: 4, target_row: 2, target: 4, size: 4)
+  expect shown(group, 2, 0, 8) == "p[0..4] p[4..8]"
+}
+
+test "a row and its copy each bring writes of their own" {
+  var group = Group<Text>.new(), row = Row<Text>.new()
+  row.write(0, 8, "before")
+  var fork = copy row
+  row.write(8, 8, "a")
+  fork.write(8, 8, "b")
+  expect group.adopt_row(row) == 0 and group.adopt_row(fork) == 1
+  expect compared(group, 0, 1, 0, 32) == [(0, 16)]
+
+  group.copy_range(source_row: 1, source: 12, target_row: 0, target: 12, size: 4)
+  expect shown(group, 0, 8, 8) == "a[0..4] b[4..8]"
+}
+
+test "writes that are gone from a row use up none of the group's numbers" {
+  var group = Group<Text>.new(), row = Row<Text>.new()
+  for _ in 0..100 { row.write(0, 8, "p") }
+  expect group.adopt_row(row) == 0
+  group.write(0, 8, 8, "q")
+  expect origin_at(group, 0, 0).write == 0 and origin_at(group, 0, 8).write == 1
+}
+
+test "a row and its copy can be handed over even if their values can't be copied" {
+  var group = Group<Ticket>.new(), row = Row<Ticket>.new()
+  row.write(0, 4, Ticket { seat: 7 })
+  expect group.adopt_row(copy row) == 0 and group.adopt_row(row) == 1
+  expect group.read(each(0, 1), 0, 4) is :whole(ticket) and ticket.seat == 7
 }
