@@ -139,21 +139,23 @@ test "every read agrees with a plain list of cells" (steps: List<Step>) {
 
 // Generated steps seldom bring fragments back together, so these are mostly short copies that keep
 // the alignment of the values.
+fn small_step(edit rng: random.Rng, aligned: Int) -> Step {
+  source = rng.below(cell_count)
+  match rng.below(20) {
+    0 => :write(aligned, 4, true)
+    1 => :fill(aligned, 8, 4, true)
+    2 => :erase(source, 1)
+    3 => :copy_range(source, rng.below(cell_count), rng.below(cell_count))
+    else => :copy_range(source, aligned + source % 4, 1 + rng.below(3))
+  }
+}
+
 test "a long series of small copies agrees with a plain list of cells" (seed: u8) {
   base = each(bases)
   var rng = random.new(seed), row = Row<Bool>.new(), model = Model {}
   for _ in 0..100 {
-    source = rng.below(cell_count)
     aligned = rng.below(cell_count / 4) * 4
-    step: Step = match rng.below(20) {
-      0 => :write(aligned, 4, true)
-      1 => :fill(aligned, 8, 4, true)
-      2 => :erase(source, 1)
-      3 => :copy_range(source, rng.below(cell_count), rng.below(cell_count))
-      else => :copy_range(source, aligned + source % 4, 1 + rng.below(3))
-    }
-
-    apply(step, edit row, edit model, base)
+    apply(small_step(edit rng, aligned), edit row, edit model, base)
     expect reads_agree(row, model, base, 0, cell_count)
       and reads_agree(row, model, base, aligned, 4)
   }
@@ -199,6 +201,8 @@ type RowNumber = Int where 0 <= it < 5
 
 type GroupStep =
   | add_row
+  | change_loose_row(Step)
+  | adopt_loose_row
   | branch(RowNumber)
   | drop_row(RowNumber)
   | write(RowNumber, Offset, Width, Bool)
@@ -208,8 +212,16 @@ type GroupStep =
   | compare(RowNumber, RowNumber, Offset, Offset)
   | join(RowNumber, RowNumber)
 
-// A group and its model, which has none for a row that's been dropped.
-type Both { group: Group<Bool>, rows: List<Model?>, write_count: Int = 0, base: Int }
+// A group and its model, which has none for a row that's been dropped. Beside them is a row on its
+// own, of which copies are handed over.
+type Both {
+  group: Group<Bool>,
+  rows: List<Model?>,
+  write_count: Int = 0,
+  base: Int,
+  loose_row: Row<Bool> = Row.new(),
+  loose_model: Model = Model {},
+}
 
 // Starts with two empty rows.
 fn Both.new(base: Int) -> Both {
@@ -224,7 +236,7 @@ fn Both.model(self, row: Int) -> read Model { @rows[row] else panic("that row wa
 // The rows that a step names, starting with the one that its error is about if they're all missing.
 fn GroupStep.rows(self) -> List<Int> {
   match self {
-    :add_row => []
+    :add_row | :change_loose_row(_) | :adopt_loose_row => []
     :branch(row) | :drop_row(row) => [row]
     :write(row, _, _, _) | :fill(row, _, _, _, _) | :erase(row, _, _) => [row]
     :copy_range(source_row, _, target_row, _, _) => [source_row, target_row]
@@ -239,6 +251,13 @@ fn Both.apply(edit self, step: GroupStep) {
     :add_row => {
       expect @group.add_row() == @rows.size
       @rows.push(Model {})
+    }
+    :change_loose_row(change) => apply(change, edit @loose_row, edit @loose_model, @base)
+    :adopt_loose_row => {
+      expect @group.adopt_row(copy @loose_row) == @rows.size
+      model = @loose_model.numbered_from(@write_count)
+      @write_count = model.write_count
+      @rows.push(model)
     }
     :branch(row) => {
       number = @group.branch(row)
@@ -295,6 +314,20 @@ fn Both.apply(edit self, step: GroupStep) {
   }
 }
 
+// The same cells, with a new number for each write that they come from.
+fn Model.numbered_from(self, first_number: Int) -> Model {
+  var model = Model {}, seen = List<Int>()
+  for at in 0..cell_count {
+    cell = @cells[at] else continue
+    seen.push_unique(cell.write)
+    rank = seen.find(cell.write) else panic("that write has been seen")
+    model.cells[at] = Cell { ..cell, write: first_number + rank }
+  }
+
+  model.write_count = first_number + seen.size
+  model
+}
+
 fn Model.differences(self, other: Model, offset: Int, size: Int) -> List<Range> {
   var ranges = List<Range>()
   for at in offset..offset + size {
@@ -326,6 +359,7 @@ fn Both.check(edit self, step: GroupStep) {
   }
 
   @check_reads(0, cell_count)
+  expect reads_agree(@loose_row, @loose_model, @base, 0, cell_count)
 }
 
 fn Both.check_reads(self, offset: Int, size: Int) {
@@ -359,12 +393,33 @@ test "every row of a group agrees with a plain list of cells" (steps: List<Group
 test "a long series of small copies between rows agrees with plain lists of cells" (seed: u8) {
   var rng = random.new(seed), both = Both.new(each(bases))
   for _ in 0..2 { both.check(:add_row) }
-  for _ in 0..100 {
+  both.check_small_steps(edit rng, 100)
+}
+
+test "rows that are handed over in fragments go on agreeing with plain lists of cells" (seed: u8) {
+  var rng = random.new(seed), both = Both.new(each(bases))
+  both.check(:fill(0, 0, cell_count - 1, 4, true))
+  both.check(:change_loose_row(:fill(0, cell_count - 1, 4, true)))
+  for _ in 0..2 {
+    for _ in 0..20 {
+      aligned = rng.below(cell_count / 4) * 4
+      both.apply(:change_loose_row(small_step(edit rng, aligned)))
+    }
+
+    both.check(:adopt_loose_row)
+  }
+
+  both.check_small_steps(edit rng, 50)
+}
+
+// Takes random steps in rows 0 to 3.
+fn Both.check_small_steps(edit self, edit rng: random.Rng, count: Int) {
+  for _ in 0..count {
     row = rng.below(4)
     other = rng.below(4)
     source = rng.below(cell_count)
     aligned = rng.below(cell_count / 4) * 4
-    both.check(match rng.below(20) {
+    @check(match rng.below(20) {
       0 => :write(row, aligned, 4, true)
       1 => :fill(row, aligned, 8, 4, true)
       2 => :erase(row, source, 1)
@@ -374,7 +429,7 @@ test "a long series of small copies between rows agrees with plain lists of cell
       else => :copy_range(row, source, other, aligned + source % 4, 1 + rng.below(3))
     })
 
-    both.check_reads(aligned, 4)
-    both.apply(:compare(row, other, rng.below(4), cell_count - 1 - rng.below(4)))
+    @check_reads(aligned, 4)
+    @apply(:compare(row, other, rng.below(4), cell_count - 1 - rng.below(4)))
   }
 }
