@@ -1,8 +1,8 @@
-// Branches and drops millions of rows, and then copies, compares and joins rows of a million
-// values. It checks the results, and prints how long each took.
+// Branches and drops millions of rows, and then hands over, copies, compares and joins rows of a
+// million values. It checks the results, and prints how long each took.
 import runtime
 import tasks
-import ../cells { Group }
+import ../cells { Group, Row }
 
 const count = 1_000_000
 const width = 8
@@ -44,9 +44,39 @@ fn branch_and_drop(times: Int) {
   check_differences(group, 0, row, 1)
 }
 
+// Hands over a row in which each value is in two halves, and then puts them together.
+fn adopt_and_repair() {
+  var group = Group<Int>.new(), loaded = Row<Int>.new()
+  half = width / 2
+  for slot in 0..count { loaded.write(slot * width, width, slot) }
+  loaded.copy_range(0, span, span)
+  for slot in 0..count {
+    loaded.erase(slot * width + half, half)
+    loaded.erase(span + slot * width, half)
+  }
+
+  start = Clock.monotonic()
+  row = group.adopt_row(loaded)
+  Console.print("hand over, with each value split: {(Clock.monotonic() - start).ms()} ms")
+
+  for slot in 0..count {
+    group.copy_range(row, span + slot * width + half, row, slot * width + half, half)
+  }
+
+  check_values(group, row)
+}
+
+fn check_values(group: Group<Int>, row: Int) {
+  for slot in 0..count {
+    :whole(value) = group.read(row, slot * width, width) else panic("value {slot} isn't whole")
+    if value != slot { panic("value {slot} is {value}") }
+  }
+}
+
 fn main() {
   // This comes first, since memory that the rest had freed could hide any growth.
   timed("branch, write and drop 5 million times", () => branch_and_drop(5 * count))
+  adopt_and_repair()
 
   var group = Group<Int>.new()
   original = group.add_row()
@@ -78,8 +108,5 @@ fn main() {
   })
 
   check_differences(group, original, spare, 0)
-  for slot in 0..count {
-    :whole(value) = group.read(original, slot * width, width) else panic("value {slot} isn't whole")
-    if value != slot { panic("value {slot} is {value}") }
-  }
+  check_values(group, original)
 }

@@ -202,3 +202,44 @@ test "a call on a group costs in proportion to the fragments that it covers" {
   many = cost_in_group(call, fragmented_group(2000), 2000)
   expect many.steps <= 16 * few.steps and many.bytes <= 16 * few.bytes + block_bytes
 }
+
+fn cost_of_adopting(take group: Group<Int>, row: Row<Int>) -> Cost {
+  cost_of(() => { _ = group.adopt_row(row) })
+}
+
+// A fill of `8 * unit` repetitions that has a hole in it.
+fn filled_row(unit: Int) -> Row<Int> {
+  var row = Row<Int>.new()
+  row.fill(0, 8 * unit, 1)
+  row.erase(unit, unit)
+  row
+}
+
+test "handing a row over costs the same however many cells and repetitions it has" {
+  small = cost_of_adopting(Group.new(), filled_row(2))
+  expect small.steps > 0
+  expect cost_of_adopting(Group.new(), filled_row(each(1 << 10, 1 << 58))) == small
+}
+
+test "handing a row over costs nothing for the writes that are gone from it" {
+  var rewritten = filled_row(2)
+  for _ in 0..20_000 { rewritten.write(2, 2, 0) }
+  rewritten.erase(2, 2)
+  expect cost_of_adopting(Group.new(), rewritten) == cost_of_adopting(Group.new(), filled_row(2))
+}
+
+test "handing a row over costs in proportion to its fragments" {
+  few = cost_of_adopting(Group.new(), fragmented_row(250))
+  many = cost_of_adopting(Group.new(), fragmented_row(2000))
+  expect many.steps <= 16 * few.steps and many.bytes <= 16 * few.bytes
+}
+
+test "handing a row over visits none of the group's rows or values" {
+  others = 20_000
+  var crowded = sample_group(1)
+  for _ in 0..others { _ = crowded.branch(0) }
+  for i in 0..others { crowded.write(0, 16 + i, 1, 0) }
+
+  cost = cost_of_adopting(crowded, sample_row(1))
+  expect cost.steps < others and cost.bytes < 100_000
+}

@@ -131,6 +131,21 @@ test "a group frees a value once no row holds any of its cells" {
   expect is_held_by_group(edit value, group) == (kept != 0)
 }
 
+test "a value that's handed over is freed once neither the group nor a copy of its row holds it" {
+  loss = each(Loss.all)
+  is_lost_by_group = each(false, true)
+  is_lost_by_copy = each(false, true)
+  var group = Group<Value>.new(), kept = Row<Value>.new(), value = new_value()
+  kept.write(0, 8, value)
+  kept.erase(2, 2)
+  expect group.add_row() == 0 and group.adopt_row(copy kept) == 1
+
+  if is_lost_by_group { lose_cells(edit group, loss, 1) }
+  if is_lost_by_copy { kept.erase(0, 8) }
+  expect is_held_by_group(edit value, group) == not (is_lost_by_group and is_lost_by_copy)
+  expect kept.read(0, 1) succeeds  // The row mustn't be freed before this.
+}
+
 test "a call on a group that stores nothing doesn't keep its value" {
   var group = Group<Value>.new(), value = new_value()
   row = group.add_row()
