@@ -44,6 +44,13 @@ pub fn Group.add_row(edit self) -> Int {
 // Adds a row that was on its own, and returns its number. Its writes get origins that are new to
 // the group, even if a copy of it was handed over before.
 pub fn Group.adopt_row(edit self, take row: Row<T>) -> Int {
+  claim terminates
+  claim @has_one_more_row(old self, result) and @write_count() >= (old self).write_count()
+  claim @row(result).is_renumbering_of(old row)
+  claim every at: Int {
+    if @cell(result, at) is some(cell) { cell.write >= (old self).write_count() }
+  }
+
   adopted = Row { runs: row.runs.renumbered(@next_write, @writes) }
   @next_write = adopted.runs.write_count
   @writes = adopted.runs.writes
@@ -386,13 +393,34 @@ pub spec fn Group.agrees_outside(self, other: Group<T>, row: Int, offset: Int, s
 }
 
 // Whether this is `before` with one more row, which has the next number.
-pub spec fn Group.has_added(self, before: Group<T>, row: Int) -> Bool {
+pub spec fn Group.has_one_more_row(self, before: Group<T>, row: Int) -> Bool {
   row == before.rows_added()
     and @rows_added() == row + 1
     and not before.has(row)
     and @has(row)
     and @agrees_apart_from(before, row)
-    and @write_count() == before.write_count()
+}
+
+// Whether this is `before` with one more row, and no more writes.
+pub spec fn Group.has_added(self, before: Group<T>, row: Int) -> Bool {
+  @has_one_more_row(before, row) and @write_count() == before.write_count()
+}
+
+// Whether two rows differ only in the numbers of their writes, so that two cells come from one
+// write in this row exactly when they do in the other.
+pub spec fn Row.is_renumbering_of(self, other: Row<T>) -> Bool {
+  (every at: Int {
+    if @cell(at) is some(cell) {
+      other.cell(at) is some(original) and identical(cell, Cell { ..original, write: cell.write })
+    } else {
+      other.cell(at) is none
+    }
+  })
+    and every a: Int {
+      every b: Int {
+        (@cell(a)?.write == @cell(b)?.write) == (other.cell(a)?.write == other.cell(b)?.write)
+      }
+    }
 }
 
 pub spec fn Range.covers(self, at: Int) -> Bool { @offset <= at < @offset + @size }

@@ -123,6 +123,9 @@ pub fn Runs.fill(edit self, first: Int, last: Int, take value: T, width: Int) {
 
 // Records a write that has taken the next number.
 fn Runs.count_write(edit self, write: Frozen<Write<T>>) {
+  claim identical(@writes, old @writes + [write])
+  claim every offset: Int { @cell(offset) == (old self).cell(offset) }
+
   @write_count = @write_count.checked_add(1) else out_of_write_numbers()
   @writes = proof_only(@writes + [write])
 }
@@ -147,11 +150,62 @@ pub fn Runs.renumbered(
   writes: ProofOnly<List<Frozen<Write<T>>>>,
 ) -> Runs<T> {
   proved require write_count == writes.size
+  claim writes.size <= result.writes.size and identical(result.writes[..writes.size], writes)
+  claim every offset: Int {
+    if @cell(offset) is some(before) {
+      result.cell(offset) is some(after)
+        and after.position == before.position
+        and after.write >= write_count
+        and result.writes[after.write].is_like(@writes[before.write])
+    } else {
+      result.cell(offset) is none
+    }
+  }
+
+  claim every a: Int {
+    every b: Int {
+      (result.cell(a)?.write == result.cell(b)?.write) == (@cell(a)?.write == @cell(b)?.write)
+    }
+  }
 
   var row = Runs { by_last: SortedMap.new(), write_count, writes }
   var by_old_number = Map<Int, Frozen<Write<T>>>()
+  spec all = @by_last.entries()
+  spec var done = 0
+  proof @by_last.iter().is_ascending_when_valid()
   for entry in @by_last.iter() {
+    invariant 0 <= done <= all.size and identical(_rest.remaining(), all[done..])
+    invariant writes.size <= row.writes.size and identical(row.writes[..writes.size], writes)
+
+    // Each write that's been met has a new number of its own.
+    invariant every number, write in by_old_number {
+      0 <= number < @writes.size
+        and write_count <= write.number < row.writes.size
+        and identical(write, row.writes[write.number])
+        and write.is_like(@writes[number])
+    }
+
+    invariant every a, first in by_old_number {
+      every b, second in by_old_number { (first.number == second.number) == (a == b) }
+    }
+
+    // The runs so far have been added, with those numbers.
+    invariant every offset: Int {
+      if done > 0 and offset <= all[done - 1].key and @cell(offset) is some(cell) {
+        by_old_number.get(cell.write) is some(write)
+          and row.cell(offset) == some(Cell { ..cell, write: write.number })
+      } else {
+        row.cell(offset) is none
+      }
+    }
+
     run = entry.value
+    prove @holds(run)
+    prove every offset: Int {
+      if offset < run.first and (done == 0 or all[done - 1].key < offset) { @cell(offset) is none }
+    }
+
+    prove done == 0 or all[done - 1].key < run.first
     if not by_old_number.has(run.write.number) {
       write = renumber(run.write, row.write_count)
       row.count_write(write)
@@ -159,6 +213,7 @@ pub fn Runs.renumbered(
     }
 
     row.add(Run { ..run, write: by_old_number[run.write.number] })
+    spec done += 1
   }
 
   row
@@ -443,6 +498,11 @@ pub spec fn Runs.cell(self, offset: Int) -> Cell? {
 
   at = @by_last.entries().find_where(entry => entry.value.covers(offset)) else return none
   some(@by_last.entries()[at].value.cell(offset))
+}
+
+// Whether two writes have the same value and width.
+pub spec fn Write.is_like(self, other: Write<T>) -> Bool {
+  @width == other.width and identical(@stored(), other.stored())
 }
 
 pub spec fn Run.covers(self, offset: Int) -> Bool { @first <= offset <= @last }
