@@ -186,6 +186,64 @@ pub fn join_twice(edit group: Group<Text>, source_row: Int, target_row: Int) -> 
   group.join(source_row, target_row)
 }
 
+// Handing a row over neither breaks a whole value nor makes one.
+pub fn adopt_then_read(edit group: Group<Text>, row: Row<Text>, offset: Int, size: Int) -> Bool {
+  claim if cells.fits(offset, size) and row.holds_whole(offset, size) { succeeds }
+  claim if succeeds { result == row.holds_whole(offset, size) }
+
+  number = group.adopt_row(row)
+  group.read(number, offset, size) is :whole(_)
+}
+
+// A copy that would have made a value whole in a row on its own still does once it's handed over.
+pub fn adopt_then_repair(
+  edit group: Group<Text>,
+  edit kept: Row<Text>,
+  offset: Int,
+  width: Int,
+  source: Int,
+  target: Int,
+  size: Int,
+) -> Int {
+  claim succeeds == (cells.fits(source, size) and cells.fits(target, size))
+  claim if succeeds { group.row(result).is_renumbering_of(kept) }
+  claim if succeeds {
+    group.row(result).holds_whole(offset, width) == kept.holds_whole(offset, width)
+  }
+
+  number = group.adopt_row(copy kept)
+  kept.copy_range(source, target, size)
+  group.copy_range(number, source, number, target, size)
+  number
+}
+
+// A part of a value that's handed over never makes a whole with cells that the group already had.
+pub fn adopt_then_splice(
+  edit group: Group<Text>,
+  take row: Row<Text>,
+  other_row: Int,
+  offset: Int,
+  width: Int,
+  cut: Int,
+) {
+  require 1 <= cut < width
+  claim if (old group).has(other_row) { succeeds == cells.fits(offset, cut) }
+
+  claim if (old group).has(other_row) and succeeds {
+    not group.row(other_row).holds_whole(offset, width)
+  }
+
+  number = group.adopt_row(row)
+  group.copy_range(number, offset, other_row, offset, cut)
+
+  // The cell before the cut has a new number, if any, and the one after it an old one.
+  spec first_new = (old group).write_count()
+  prove if group.cell(other_row, offset) is some(cell) { cell.write >= first_new }
+  prove if (old group).has(other_row) and group.cell(other_row, offset + cut) is some(cell) {
+    cell.write < first_new
+  }
+}
+
 // An origin stands for one value, whichever rows hold it.
 pub proof fn equal_origins_have_one_value(
   group: Group<Text>,
@@ -199,7 +257,16 @@ pub proof fn equal_origins_have_one_value(
   }
 }
 
-pub type GroupChange = add_row | branch | drop_row | write | fill | copy_range | erase | join
+pub type GroupChange =
+  | add_row
+  | adopt_row
+  | branch
+  | drop_row
+  | write
+  | fill
+  | copy_range
+  | erase
+  | join
 
 // A change to a group always ends. It panics only as a row's does, or if it's out of row numbers.
 pub fn change_group(
@@ -211,6 +278,7 @@ pub fn change_group(
   size: Int,
   other: Int,
   value: Text,
+  take loose_row: Row<Text>,
 ) {
   claim terminates
   claim never panics except [
@@ -221,6 +289,7 @@ pub fn change_group(
 
   match call {
     :add_row => _ = group.add_row()
+    :adopt_row => _ = group.adopt_row(loose_row)
     :branch => _ = group.branch(row)
     :drop_row => group.drop_row(row)
     :write => group.write(row, offset, size, value)
