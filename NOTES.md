@@ -35,8 +35,7 @@
 - Each repetition of a fill is its own write, so half of one and half of another are never whole.
 - An erased cell is the same as one that was never written, and copying a gap makes a gap.
 - Origins are comparable within a row on its own, or across all the rows of one group. They needn't
-  be comparable between a row or a group and its copy, or from before a row was handed over to
-  after.
+  be comparable between a row or a group and its copy.
 - A row needn't store values that have a `cleanup` or are `must finish`. Storing an id will do.
 - A range of size 0 is allowed at any offset. Reading it gives no pieces, and changing it does nothing.
 - A read that has a whole value and anything else, even a gap, returns pieces.

@@ -122,6 +122,7 @@ second join changed it: false
 |-|-|
 | `Group<T>.new()` | Makes a group with no rows. |
 | `add_row()` | Adds an empty row, and returns its number. Rows are numbered from 0 as they're added. |
+| `adopt_row(row)` | Takes a `Row` that was on its own, adds it with all of its values, fragments and gaps, and returns its number. It's never refused. To keep the row too, pass `copy row`. |
 | `branch(row)` | Adds a row that holds the same cells, and returns its number. |
 | `drop_row(row)` | Removes a row. Its number is never used again. |
 | `write`, `fill`, `erase`, `read`, `first_piece` | Each takes a row's number first, and then has the same arguments, rules, limit and errors as for a row on its own. |
@@ -132,6 +133,8 @@ second join changed it: false
 Two rows agree at an offset if both have a gap there, or both hold the same cell of the same write. Equal values aren't enough, and nor are two repetitions of one fill. In a copy, a comparison or a join, the two rows may be the same.
 
 A call that names a row that isn't there fails with `MissingRow`, whose `row` is that number, and changes nothing. That comes before any `RangeError`, even for an empty range. If two rows are missing, it's about a copy's source, a comparison's first row, or a join's target.
+
+A row that you hand over with `adopt_row` brings writes of its own, and they get origins that are new to the group. So don't compare those with origins that you read before. If you hand over a row and also a copy of it, their writes count as different ones, and the two agree only where both have gaps. To get rows that agree, hand one over and `branch` it.
 
 `copy group` makes an independent group. Don't compare its origins with the original's.
 
@@ -154,7 +157,7 @@ A copy stores a fragment for each one in its source. So if you spread a pattern 
 
 A value is freed once none of its cells is left, in the row or in any copy of it. In a row of a million values, writing or reading one at random takes about a microsecond.
 
-In a group, a call also takes a search for each row that it names, and visits no other row. A copy, a comparison or a join takes time and memory for the stored fragments that it covers, which for a join is all those in both rows. With a million values in each row, each takes about a second or less. A branch costs what `copy row` does. A row that's dropped gives back its memory, and a value is freed once no row holds any of its cells.
+In a group, a call also takes a search for each row that it names, and visits no other row. A copy, a comparison or a join takes time and memory for the stored fragments that it covers, which for a join is all those in both rows. With a million values in each row, each takes about a second or less. A branch costs what `copy row` does. Handing a row over takes time and memory for its stored fragments, which is about a quarter of a second for a million values. A row that's dropped gives back its memory, and a value is freed once no row holds any of its cells.
 
 ## What's proved
 - A read's pieces cover the range exactly and in order. Each is right about all of its cells, and is as long as it can be. `first_piece` returns such a piece at the start of its range.
@@ -170,6 +173,8 @@ In a group, a call also takes a search for each row that it names, and visits no
 In a group:
 - A row is read, written, filled and erased by the rules above, with the same limit and errors. So a read is whole exactly when it has all the cells of one write, in order, whichever rows they came from.
 - A new write gets an origin that no cell of any row has, and cells with equal origins have the same value. A branch or a copy gives each cell the value and the origin that its source had.
+- A row that's handed over has the same values, fragments and gaps at every offset. Two of its cells come from one write exactly when they did before, and none has an origin that the group had already.
+- So what was whole is still whole, and nothing else is. A copy within that row makes a value whole exactly when it would have in the row on its own, and a part of it never makes a whole with cells that the group had already (proved.stet).
 - A comparison lists exactly the cells where two rows disagree, in ranges that are in order and don't touch.
 - A join keeps exactly the cells where two rows agree, at every offset, and reports a change exactly when a cell changed. The same join again reports none (proved.stet).
 - A value that's copied to another row in two parts is whole there, even once its own row is dropped. Parts of two branches' writes never make a whole, even if their values are equal (proved.stet).
@@ -185,8 +190,9 @@ In a group:
 - A call takes as many steps for a huge range as for a small one with the same fragments, and doesn't visit the values outside its ranges. Its steps grow about in proportion to the fragments inside them (tests/cost.tests).
 - A refused read takes about as many steps and as much memory as a read at the limit (tests/cost.tests).
 - A copy, a comparison or a join costs the same however many cells and repetitions it covers, and grows about in proportion to its fragments. No call visits the rows that it doesn't name (tests/cost.tests).
+- Handing a row over costs the same however many cells and repetitions it has, and grows about in proportion to its fragments. Only the writes that still have a cell in it count toward the group's limit (tests/cost.tests and tests/group.tests).
 - A group's memory doesn't grow as rows are branched and dropped (test/large_group.stet).
-- A copied row or group is independent.
+- A copied row or group is independent, even if the copy of a row is handed over.
 - Each error's message.
 - A program that imports the package can be released, even with `must terminate` or with claims of its own that rely on these (test/import.sh and test/import_group.sh). One that says `must not panic` can't change a row or a group, because of the limits above.
 

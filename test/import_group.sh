@@ -51,10 +51,10 @@ done
 stet release
 out/main
 
-# This one rests a claim of its own on the package's. It also matches the cases that RangeError had
+# This one rests claims of its own on the package's. It also matches the cases that RangeError had
 # before there were groups, as a program that uses a row on its own may.
 cat > src/main.stet <<'END'
-import local/cells { Group, RangeError }
+import local/cells { Group, RangeError, Row }
 
 fn spill(edit group: Group<F64>, value: F64) -> Bool {
   claim succeeds and result
@@ -66,6 +66,15 @@ fn spill(edit group: Group<F64>, value: F64) -> Bool {
   group.read(memory, 100, 8) is :whole(_)
 }
 
+fn load(edit group: Group<F64>, value: F64) -> Bool {
+  claim succeeds and result
+
+  var memory = Row<F64>.new()
+  memory.write(0, 8, value)
+  row = group.adopt_row(memory)
+  group.read(row, 0, 8) is :whole(_)
+}
+
 fn is_about_size(error: RangeError) -> Bool {
   match error {
     :negative_size(_) | :past_end(_, _) | :too_many_pieces(_, _) => true
@@ -75,9 +84,9 @@ fn is_about_size(error: RangeError) -> Bool {
 
 fn main() {
   var group = Group<F64>.new()
-  Console.print("{spill(edit group, 1.5)} {is_about_size(:bad_width(0))}")
+  Console.print("{spill(edit group, 1.5)} {load(edit group, 2.5)} {is_about_size(:bad_width(0))}")
 }
 END
 
 stet release
-test "$(out/main)" = "true false"
+test "$(out/main)" = "true true false"
