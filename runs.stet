@@ -304,6 +304,7 @@ pub fn Runs.paste(edit self, take copies: List<Run<T>>, first: Int, last: Int) {
   @erase(first, last)
   spec all = copies
   for done, run in take copies {
+    // Nothing outside the range changes.
     invariant identical(@writes, old @writes) and @agrees_outside(old self, first, last)
 
     // The range holds the runs that have been added so far,
