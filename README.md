@@ -160,30 +160,31 @@ A value is freed once none of its cells is left, in the row or in any copy of it
 In a group, a call also takes a search for each row that it names, and visits no other row. A copy, a comparison or a join takes time and memory for the stored fragments that it covers, which for a join is all those in both rows. With a million values in each row, each takes about a second or less. A branch costs what `copy row` does. Handing a row over takes time and memory for its stored fragments, which is about a quarter of a second for a million values. A row that's dropped gives back its memory, and a value is freed once no row holds any of its cells.
 
 ## What's proved
-- A read's pieces cover the range exactly and in order. Each is right about all of its cells, and is as long as it can be. `first_piece` returns such a piece at the start of its range.
+- A read's pieces cover the range exactly and in order. Each says correctly what its cells hold, and is as long as it can be. `first_piece` returns such a piece at the start of its range.
 - A read of a range that's inside the row is refused exactly when the range has more than `max_pieces` pieces, so no list is longer than that. It succeeds if the range has at most that many cells, or holds one whole value.
 - A read or a piece is reported whole exactly when it has all the cells of one value, from the same write and in order, and no others. The value reported is that one.
-- A write, a fill, a copy or an erase leaves each cell in its range as the table says, even if a copy overlaps itself, and changes no other cell.
-- If part of a value is saved elsewhere, overwritten and put back, that value is whole again. Overwriting part of a value always shows, even with an equal value (proved.stet).
+- A write, a fill, a copy or an erase does what the table under Calls says to each cell in its range, even if a copy overlaps itself, and changes no other cell.
+- If part of a value is saved elsewhere, overwritten and put back, that value is whole again. A value that's partly overwritten isn't whole, even if the new value is equal to it (proved.stet).
 - A call fails exactly in the cases given above, and then changes nothing. Its error names what's wrong: a bad width before a bad range, a bad range before too many pieces, and a copy's source before its target.
 - With `offset_of`, addresses keep their order and distance, and a range is inside the row exactly when it ends by the highest address. `address_of` undoes it (proved.stet).
 - Every call ends, and none of the package's offsets, sizes or widths can overflow. `read` and `first_piece` never panic.
-- A write, a fill, a copy or an erase can panic only in its run-time checks of two limits: 2^63 writes to a row, and 2^48 stored fragments (proved.stet, for rows of Text).
+- A write, a fill, a copy or an erase can panic only where it checks that the row hasn't had too many writes, or stored too many fragments (proved.stet).
 
 In a group:
 - A row is read, written, filled and erased by the rules above, with the same limit and errors. So a read is whole exactly when it has all the cells of one write, in order, whichever rows they came from.
 - A new write gets an origin that no cell of any row has, and cells with equal origins have the same value. A branch or a copy gives each cell the value and the origin that its source had.
 - A row that's handed over has the same values, fragments and gaps at every offset. Two of its cells come from one write exactly when they did before, and none has an origin that the group had already.
-- So what was whole is still whole, and nothing else is. A copy within that row makes a value whole exactly when it would have in the row on its own, and a part of it never makes a whole with cells that the group had already (proved.stet).
+- Handing a row over leaves the same values whole, and a copy within it repairs a value exactly when it would have before. Its fragments never make a whole value with cells that the group had already (proved.stet).
 - A comparison lists exactly the cells where two rows disagree, in ranges that are in order and don't touch.
-- A join keeps exactly the cells where two rows agree, at every offset, and reports a change exactly when a cell changed. The same join again reports none (proved.stet).
+- A join keeps exactly the cells where two rows agree, at every offset, and reports a change exactly when a cell changed. Repeating the join reports no change (proved.stet).
 - A value that's copied to another row in two parts is whole there, even once its own row is dropped. Parts of two branches' writes never make a whole, even if their values are equal (proved.stet).
-- A call changes no row but the one that it's asked to, and a new row gets the next number. A call fails exactly in the cases given above, with the error given there, and then every row, cell and next number is as it was.
-- Every call ends. `read`, `first_piece` and `compare` never panic. The others can panic only in their run-time checks of the limits: 2^63 writes to a group, 2^63 rows added, and 2^48 rows at once or fragments in a row (proved.stet, for groups of Text).
+- A call changes no row but the one that it's asked to, and a new row gets the next number. A call fails exactly in the cases given above, with the error given there, and then changes nothing.
+- Every call ends. `read`, `first_piece` and `compare` never panic. The others can panic only where they check for too many writes, rows or fragments (proved.stet).
 
 ### Where the proofs stop
-- They're checked for rows of Int or of Text, and not for every T. They assume the claims of Stet's sorted map.
-- They assume that memory doesn't run out, so leave room for a read at the limit and for the row's fragments (see Cost).
+- They're checked for values that are Int or Text, and not for every T. They assume the claims of Stet's sorted map.
+- They show which checks can panic, but not how soon. The limits are 2^63 writes to a row or a group, 2^63 rows added, 2^48 rows at once, and 2^48 fragments in a row. That a check panics no sooner isn't proved, and no test gets near them.
+- They assume that memory doesn't run out, so leave room for a read at the limit and for each row's fragments. A branch or a copied row stores all of its fragments again, and shares only the values (see Cost).
 
 ### What's only tested
 - A value is freed with its last cell, and no sooner (tests/freeing.tests).
