@@ -8,8 +8,10 @@ pub module
 
 part group
 
-// An importer's release proves these guards again, but without our `proved require` lines. So a
-// condition that a guard depends on has to be a plain `require` (test/import.sh).
+// An importer's release proves these guards again for its own types. It doesn't use our
+// `proved require` lines, and in a page or a library it doesn't use a helper's claims either. So a
+// guard has to follow from plain `require` lines, types and the tests above it, and a helper whose
+// result it depends on is `inline` (test/every_call_library.sh).
 must only panic explicitly
 
 import sorted { SortedMap }
@@ -254,7 +256,7 @@ pub fn Piece.whole(self) -> read T? {
 }
 
 // Returns the longest piece that starts at `first` and doesn't go beyond `last`.
-fn Row.piece_from(self, first: Int, last: Int) -> Piece<T> {
+inline fn Row.piece_from(self, first: Int, last: Int) -> Piece<T> {
   require runs.is_range(first, last)
   claim result.offset == first and 1 <= result.size <= last - first + 1
   claim @holds(result)

@@ -40,9 +40,11 @@ fn renumber<T: Owned>(write: Frozen<Write<T>>, number: Int) -> Frozen<Write<T>> 
 pub data Run<T: Owned> { first: Int, last: Int, write: Frozen<Write<T>>, position: Int }
   where first <= last and position >= 0 and position + (last - first) < Int.max_value()
 
-// Returns the part of this run that's in `first..=last`, which has to overlap it.
+fn Run.overlaps(self, first: Int, last: Int) -> Bool { first <= @last and @first <= last }
+
+// Returns the part of this run that's in `first..=last`.
 fn Run.clipped(self, first: Int, last: Int) -> Run<T> {
-  require first <= last and first <= @last and @first <= last
+  require first <= last and @overlaps(first, last)
 
   start = max(@first, first)
   Run {
@@ -87,7 +89,7 @@ pub fn Runs.new() -> Runs<T> {
 }
 
 // Returns the lowest run that overlaps `first..=last`.
-pub fn Runs.first_in(self, first: Int, last: Int) -> read Run<T>? {
+pub inline fn Runs.first_in(self, first: Int, last: Int) -> read Run<T>? {
   proved require first <= last
   claim if result is some(run) {
     run.first <= last and first <= run.last and @has(run) and @is_gap(first, run.first - 1)
@@ -97,7 +99,7 @@ pub fn Runs.first_in(self, first: Int, last: Int) -> read Run<T>? {
 
   var entries = @by_last.iter().at_least(first)
   entry = try entries.next()
-  if entry.value.first <= last { entry.value } else { none }
+  if entry.value.overlaps(first, last) { entry.value } else { none }
 }
 
 // Makes `first..=last` hold a new write.
@@ -206,13 +208,15 @@ pub fn Runs.renumbered(
     }
 
     prove done == 0 or all[done - 1].key < run.first
-    if not by_old_number.has(run.write.number) {
+    if by_old_number.get(run.write.number) is some(write) {
+      row.add(Run { ..run, write })
+    } else {
       write = renumber(run.write, row.write_count)
       row.count_write(write)
       by_old_number[run.write.number] = write
+      row.add(Run { ..run, write })
     }
 
-    row.add(Run { ..run, write: by_old_number[run.write.number] })
     spec done += 1
   }
 
@@ -344,7 +348,7 @@ pub fn Runs.copies_of(self, first: Int, last: Int, target: Int) -> List<Run<T>> 
       ahead[i].value.first <= last and run.is_copy_of(ahead[i].value, first, last, target)
     }
 
-    if entry.value.first > last { break }
+    if not entry.value.overlaps(first, last) { break }
     run = entry.value.clipped(first, last)
     copies.push(Run {
       ..run,
@@ -361,13 +365,16 @@ pub data Span { first: Int, last: Int } where first <= last
 
 // Returns the parts of `first..=last` where two rows of a group disagree, in order. Each is as long
 // as it can be.
-pub fn Runs.differences(self, other: Runs<T>, first: Int, last: Int) -> List<Span> {
+pub inline fn Runs.differences(self, other: Runs<T>, first: Int, last: Int) -> List<Span> {
   require first <= last
   claim @differs_in(other, result, first, last)
 
   var spans = List<Span>(), start = first
   loop {
     invariant first <= start <= last and @differs_in(other, spans, first, start - 1)
+
+    // `differs_in` says this too, but a caller's guards can only use it in this plain form.
+    invariant spans.all(span => first <= span.first and span.last <= last)
     decreases last - start
 
     // Two stretches agree either at every cell that they share, or at none.
@@ -392,7 +399,7 @@ pub fn Runs.differences(self, other: Runs<T>, first: Int, last: Int) -> List<Spa
 data Stretch { start: (Int, Int)?, last: Int }
 
 // Returns the longest stretch that starts at `first` and doesn't go beyond `last`.
-fn Runs.stretch_from(self, first: Int, last: Int) -> Stretch {
+inline fn Runs.stretch_from(self, first: Int, last: Int) -> Stretch {
   require first <= last
   claim first <= result.last <= last
   claim every offset: Int {
