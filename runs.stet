@@ -3,6 +3,9 @@
 // Cells are stored as runs, so time and memory depend on how fragmented the row is, and not on how
 // many cells a range has. Ranges here are `first..=last`, since the end of a half-open range that
 // includes the highest cell wouldn't fit in an Int.
+//
+// A function that has a `proved require` is `internal`. If it were `pub`, each importer's release
+// would redo the proofs of its callers, and might give up on them (test/every_call_library.sh).
 
 import sorted { SortedMap }
 
@@ -89,7 +92,7 @@ pub fn Runs.new() -> Runs<T> {
 }
 
 // Returns the lowest run that overlaps `first..=last`.
-pub inline fn Runs.first_in(self, first: Int, last: Int) -> read Run<T>? {
+internal inline fn Runs.first_in(self, first: Int, last: Int) -> read Run<T>? {
   proved require first <= last
   claim if result is some(run) {
     run.first <= last and first <= run.last and @has(run) and @is_gap(first, run.first - 1)
@@ -135,7 +138,7 @@ fn Runs.count_write(edit self, write: Frozen<Write<T>>) {
 pub fn out_of_write_numbers() -> never { panic("a row has run out of numbers for its writes") }
 
 // Takes on the writes of the group that this row is in, so that it numbers its next one after them.
-pub fn Runs.catch_up(edit self, write_count: Int, writes: ProofOnly<List<Frozen<Write<T>>>>) {
+internal fn Runs.catch_up(edit self, write_count: Int, writes: ProofOnly<List<Frozen<Write<T>>>>) {
   proved require write_count == writes.size and @is_part_of(writes)
   claim identical(@writes, writes)
   claim every offset: Int { @cell(offset) == (old self).cell(offset) }
@@ -146,7 +149,7 @@ pub fn Runs.catch_up(edit self, write_count: Int, writes: ProofOnly<List<Frozen<
 
 // Returns a row with the same cells, whose writes are numbered after those that a group has made.
 // Only those that still have a cell get a number, so a row's past can't use up the group's numbers.
-pub fn Runs.renumbered(
+internal fn Runs.renumbered(
   self,
   write_count: Int,
   writes: ProofOnly<List<Frozen<Write<T>>>>,
@@ -224,7 +227,7 @@ pub fn Runs.renumbered(
 }
 
 // Empties `first..=last`, and keeps the parts of any runs that stick out of it.
-pub fn Runs.erase(edit self, first: Int, last: Int) {
+internal fn Runs.erase(edit self, first: Int, last: Int) {
   proved require first <= last
   claim identical(@writes, old @writes) and @is_gap(first, last)
   claim @agrees_outside(old self, first, last)
@@ -291,7 +294,7 @@ pub fn Runs.copy_range(edit self, first: Int, last: Int, target: Int) {
 }
 
 // Makes `first..=last` hold just these runs, which may be copies from another row of its group.
-pub fn Runs.paste(edit self, take copies: List<Run<T>>, first: Int, last: Int) {
+internal fn Runs.paste(edit self, take copies: List<Run<T>>, first: Int, last: Int) {
   proved require first <= last and are_in_order(copies)
   proved require every run in copies {
     run.comes_from(@writes) and first <= run.first and run.last <= last
