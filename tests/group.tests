@@ -375,6 +375,21 @@ test "a row and its copy each bring writes of their own" {
   expect shown(group, 0, 8, 8) == "a[0..4] b[4..8]"
 }
 
+test "two copies of a row that are handed over can each repair only their own values" {
+  var group = Group<Text>.new(), kept = Row<Text>.new()
+  kept.write(0, 8, "p")
+  kept.copy_range(source: 2, target: 100, size: 2)
+  kept.write(2, 2, "x")
+  expect group.adopt_row(copy kept) == 0 and group.adopt_row(copy kept) == 1
+  kept.erase(0, 200)
+  expect kept.first_piece(0, 200)?.size == 200
+  expect compared(group, 0, 1, 0, 128) == [(0, 8), (100, 2)]
+
+  for target_row in 0..2 { group.copy_range(0, 100, target_row, 2, 2) }
+  expect shown(group, 0, 0, 8) == "whole p"
+  expect shown(group, 1, 0, 8) == "p[0..2] p[2..4] p[4..8]"
+}
+
 test "writes that are gone from a row use up none of the group's numbers" {
   var group = Group<Text>.new(), row = Row<Text>.new()
   for _ in 0..100 { row.write(0, 8, "p") }
