@@ -14,28 +14,16 @@ pub fn is_range(first: Int, last: Int) -> Bool { 0 <= i128(last) - first < Int.m
 
 // One call that stored a value, which repeats every `width` cells. All the runs that come from it
 // share it, and the value is dropped with the last of them.
-pub data Write<T: Owned> { number: Int, storage: Storage<T>, width: Int }
-  where width >= 1, storage is not :shared(original) or original.storage is :own(_)
+//
+// The value is kept apart, so that a write that's renumbered can share it and take no room for it.
+// Keeping the number in each Run would do too, but makes every row about a tenth slower.
+pub data Write<T: Owned> { number: Int, storage: Frozen<T>, width: Int } where width >= 1
 
-// A write that's been renumbered shares the original's value, since a copy of the row may still
-// need the old number, and a value needn't be copyable. Keeping the number in each Run would be
-// simpler, but makes every row about a tenth slower.
-pub type Storage<T: Owned> = own(T) | shared(Frozen<Write<T>>)
-
-pub fn Write.stored(self) -> read T {
-  match @storage {
-    :own(value) => value
-    :shared(original) => {
-      :own(value) = original.storage else panic("an original has its own value")
-      value
-    }
-  }
-}
+pub fn Write.stored(self) -> read T { @storage.value }
 
 // Returns a write of the same value and width that has another number.
 fn renumber<T: Owned>(write: Frozen<Write<T>>, number: Int) -> Frozen<Write<T>> {
-  original = if write.storage is :shared(earlier) { earlier } else { write }
-  Frozen.of(Write { number, storage: :shared(original), width: write.width })
+  Frozen.of(Write { number, storage: write.storage, width: write.width })
 }
 
 // Neighboring cells that hold consecutive cells of one write. `position` says which of the write's
@@ -121,7 +109,7 @@ pub fn Runs.fill(edit self, first: Int, last: Int, take value: T, width: Int) {
   }
 
   @erase(first, last)
-  write = Frozen.of(Write { number: @write_count, storage: :own(value), width })
+  write = Frozen.of(Write { number: @write_count, storage: Frozen.of(value), width })
   @count_write(write)
   @add(Run { first, last, write, position: 0 })
 }
@@ -178,6 +166,10 @@ internal fn Runs.renumbered(
   spec all = @by_last.entries()
   spec var done = 0
   proof @by_last.iter().is_ascending_when_valid()
+  prove every j in 0..all.size {
+    every i in 0..j { all[i].key < all[j].value.first }
+  }
+
   for entry in @by_last.iter() {
     invariant 0 <= done <= all.size and identical(_rest.remaining(), all[done..])
     invariant writes.size <= row.writes.size and identical(row.writes[..writes.size], writes)
@@ -211,15 +203,14 @@ internal fn Runs.renumbered(
     }
 
     prove done == 0 or all[done - 1].key < run.first
-    if by_old_number.get(run.write.number) is some(write) {
-      row.add(Run { ..run, write })
-    } else {
-      write = renumber(run.write, row.write_count)
-      row.count_write(write)
-      by_old_number[run.write.number] = write
-      row.add(Run { ..run, write })
+    write = copy by_old_number.get(run.write.number) else {
+      added = renumber(run.write, row.write_count)
+      row.count_write(added)
+      by_old_number[run.write.number] = added
+      added
     }
 
+    row.add(Run { ..run, write })
     spec done += 1
   }
 

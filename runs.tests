@@ -34,7 +34,7 @@ test "a copy that fills a hole in a run leaves a single run" {
 }
 
 test "a write keeps its value and width, however often it's renumbered" {
-  first = Frozen.of(Write<Text> { number: 0, storage: :own("x"), width: 8 })
+  first = Frozen.of(Write<Text> { number: 0, storage: Frozen.of("x"), width: 8 })
   second = renumber(first, 5)
   third = renumber(second, 9)
   expect [first, second, third].map(write => write.number) == [0, 5, 9]
