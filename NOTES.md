@@ -1,10 +1,7 @@
 # Notes
 
 ## Open questions about the spec
-- If I hand a row and a copy of it to one group, should they agree where they hold a write that was
-  made before the copy? For now they don't: each row that's handed over brings writes of its own. A
-  row can't tell such a write from an equal one that was made after the copy, and taking those for
-  one write would break rule 11. To get rows that agree, hand one over and branch it.
+None.
 
 ## Rules that must always hold
 1. A read's pieces cover the range that I asked for exactly, in order, and say what each cell holds.
@@ -16,7 +13,8 @@
 6. A call that's refused changes nothing, and no offset or size makes the package crash or wrap. The
    one exception is that a row needs memory for the fragments that it stores. A pattern that's
    spread by copies is stored as one fragment for each copy, and no copy is refused for that.
-7. A program that imports the package can be released.
+7. A command, a server, a web page or a library that imports the package can be released, whichever
+   calls it makes and whatever type of value it stores.
 8. No offset or size makes a read stop my program.
 9. A read of a range that's inside the row is refused exactly when it has more than 4,194,304
    pieces.
@@ -30,6 +28,7 @@
 14. Handing a row over to a group loses nothing. What was whole is still whole, and fragments that
     could have come back together still can.
 15. Handing a row over changes no row that's already in the group, and is never refused.
+16. No call takes room again for a value that's already stored.
 
 ## Other rules
 - Each repetition of a fill is its own write, so half of one and half of another are never whole.

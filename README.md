@@ -134,7 +134,9 @@ Two rows agree at an offset if both have a gap there, or both hold the same cell
 
 A call that names a row that isn't there fails with `MissingRow`, whose `row` is that number, and changes nothing. That comes before any `RangeError`, even for an empty range. If two rows are missing, it's about a copy's source, a comparison's first row, or a join's target.
 
-A row that you hand over with `adopt_row` brings writes of its own, and they get origins that are new to the group. So don't compare those with origins that you read before. If you hand over a row and also a copy of it, their writes count as different ones, and the two agree only where both have gaps. To get rows that agree, hand one over and `branch` it.
+A row that you hand over with `adopt_row` brings writes of its own, and they get origins that are new to the group. So don't compare those with origins that you read before. If you hand over a row and also a copy of it, their writes count as different ones, even those made before the copy, and the two agree only where both have gaps. To get rows that agree, hand one over and `branch` it.
+
+**If you go on using a row after you've handed it over, you're using an independent copy.** That isn't an error, since Stet makes the copy for you. The group never sees your later writes to it, and handing it over again brings different writes. To change the group's row, use the number that `adopt_row` returned.
 
 `copy group` makes an independent group. Don't compare its origins with the original's.
 
@@ -151,13 +153,17 @@ Pieces and errors hold offsets, so pass those through `address_of`. A size is st
 Don't use `Int.wrap(address)` alone. A range that crosses address 2^63 would be refused, and one that goes past the highest address would run on into address 0.
 
 ## Cost
+The times and sizes here were measured in an optimized native build on x86-64 Linux, as `stet release` and `stet build` make, with values that are Ints. A development build (`stet run` or `--dev`) can take four times as long. JavaScript, as in a web page, takes much more time and memory.
+
 A call takes a search in a sorted map for each stored fragment that it touches, and a read takes one for each piece. The number of cells doesn't matter, and a fill is stored as one fragment. But `read` lists every repetition of a fill, at about 64 bytes each, so a read at the limit takes about 256 MiB. For a fill, that takes about a tenth of a second. A read that's refused costs about as much as one at the limit, however large its range is.
 
 A copy stores a fragment for each one in its source. So if you spread a pattern by copying it again and again, memory grows with the number of repetitions. No copy is refused for that, so memory can run out, which stops the program. Use `fill` where you can.
 
-A value is freed once none of its cells is left, in the row or in any copy of it. In a row of a million values, writing or reading one at random takes about a microsecond.
+A value is freed once none of its cells is left, in the row or in any copy of it. A row of a million values takes about 90 MB, and writing or reading one at random takes about a microsecond. Each value takes room once, however many fragments and rows hold it.
 
-In a group, a call also takes a search for each row that it names, and visits no other row. A copy, a comparison or a join takes time and memory for the stored fragments that it covers, which for a join is all those in both rows. With a million values in each row, each takes about a second or less. A branch costs what `copy row` does. Handing a row over takes time and memory for its stored fragments, which is about a quarter of a second for a million values. A row that's dropped gives back its memory, and a value is freed once no row holds any of its cells.
+**A branch or a copied row may store all of its fragments again,** even if you never change it, and shares only the values. That's about 43 MB for a million fragments, so a row of a million values and 100 untouched branches take 4.4 GB. `copy group` does the same for each of its rows.
+
+In a group, a call also takes a search for each row that it names, and visits no other row. A copy, a comparison or a join takes time and memory for the stored fragments that it covers, which for a join is all those in both rows. With a million values in each row, each takes about a second or less. A branch costs what `copy row` does. Handing a row over takes time and memory for its stored fragments, which is about a quarter of a second and 120 MB for a million values. That doesn't depend on how large the values are, whether or not you keep a copy of the row. A row that's dropped gives back its memory, and a value is freed once no row holds any of its cells.
 
 ## What's proved
 - A read's pieces cover the range exactly and in order. Each says correctly what its cells hold, and is as long as it can be. `first_piece` returns such a piece at the start of its range.
@@ -182,7 +188,7 @@ In a group:
 - Every call ends. `read`, `first_piece` and `compare` never panic. The others can panic only where they check for too many writes, rows or fragments (proved.stet).
 
 ### Where the proofs stop
-- They're checked for values that are Int or Text, and not for every T. They assume the claims of Stet's sorted map.
+- They're checked for values that are Int or Text, and not for every T. If claims of your own rely on them, your release proves those that it needs for your type. They assume the claims of Stet's sorted map.
 - They show which checks can panic, but not how soon. The limits are 2^63 writes to a row or a group, 2^63 rows added, 2^48 rows at once, and 2^48 fragments in a row. That a check panics no sooner isn't proved, and no test gets near them.
 - They assume that memory doesn't run out, so leave room for a read at the limit and for each row's fragments. A branch or a copied row stores all of its fragments again, and shares only the values (see Cost).
 
@@ -192,9 +198,10 @@ In a group:
 - A refused read takes about as many steps and as much memory as a read at the limit (tests/cost.tests).
 - A copy, a comparison or a join costs the same however many cells and repetitions it covers, and grows about in proportion to its fragments. No call visits the rows that it doesn't name (tests/cost.tests).
 - Handing a row over costs the same however many cells and repetitions it has, and grows about in proportion to its fragments. Only the writes that still have a cell in it count toward the group's limit (tests/cost.tests and tests/group.tests).
+- A write or a fill takes room for its value once, and no other call's steps or memory depend on how large the values are (tests/value_size.tests and test/large_values.stet).
 - A group's memory doesn't grow as rows are branched and dropped (test/large_group.stet).
-- A copied row or group is independent, even if the copy of a row is handed over.
+- A copied row or group is independent, even if the copy of a row is handed over. So is a row that you use after handing it over.
 - Each error's message.
-- A program that imports the package can be released, even with `must terminate` or with claims of its own that rely on these (test/import.sh and test/import_group.sh). One that says `must not panic` can't change a row or a group, because of the limits above.
+- A command, a server, a web page or a library that imports the package can be released, and a library can be published, whichever calls it makes and whatever type of value it stores. The scripts in test/ try every call on several types, and also try `must terminate` and claims of the importer's own that rely on these. One that says `must not panic` can't change a row or a group, because of the limits above.
 
 The tests also compare every call with a plain list of cells (tests/model.tests), and run a million values and a read at the limit through built programs (test/large.stet and test/large_group.stet). Time and total memory are only measured.

@@ -375,6 +375,17 @@ test "a row and its copy each bring writes of their own" {
   expect shown(group, 0, 8, 8) == "a[0..4] b[4..8]"
 }
 
+test "a row that's used after it's handed over is an independent copy" {
+  var group = Group<Text>.new(), row = Row<Text>.new()
+  row.write(0, 8, "p")
+  expect group.adopt_row(row) == 0
+  row.write(8, 8, "late")
+  expect shown(group, 0, 0, 16) == "p[0..8] gap(8)"
+  expect group.adopt_row(row) == 1
+  expect shown(group, 1, 0, 16) == "p[0..8] late[0..8]"
+  expect compared(group, 0, 1, 0, 32) == [(0, 16)]
+}
+
 test "two copies of a row that are handed over can each repair only their own values" {
   var group = Group<Text>.new(), kept = Row<Text>.new()
   kept.write(0, 8, "p")
