@@ -78,6 +78,16 @@ test "a value can be copied a cell at a time, in any order" {
   expect shown(row, 20, 8) == "whole a"
 }
 
+test "halves from two copies of a value are whole, even once the original is erased" {
+  var row = Row<Text>.new()
+  row.write(0, 8, "p")
+  for target in [100, 200] { row.copy_range(0, target, 8) }
+  row.erase(0, 8)
+  row.copy_range(100, 300, 4)
+  row.copy_range(204, 304, 4)
+  expect shown(row, 300, 8) == "whole p"
+}
+
 test "a value's halves in the wrong order aren't whole" {
   var row = row_with_a()
   row.copy_range(0, 8, 4)
@@ -128,6 +138,13 @@ test "a fill repeats a wide value, and cuts the last one short" {
   row.fill(1, 10, "z", width: 4)
   expect shown(row, 0, 12) == "gap(1) z[0..4] z[0..4] z[0..2] gap(1)"
   expect shown(row, 5, 4) == "whole z" and shown(row, 3, 4) == "z[2..4] z[0..2]"
+}
+
+test "a fill that's shorter than its value never holds all of it" {
+  var row = Row<Text>.new()
+  row.fill(0, 3, "w", width: 8)
+  expect shown(row, 0, 3) == "w[0..3]" and shown(row, 0, 8) == "w[0..3] gap(5)"
+  expect (try row.first_piece(0, 3)).whole() is none
 }
 
 test "halves of two repetitions aren't whole, but halves of one are" {

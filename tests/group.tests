@@ -69,6 +69,33 @@ test "origins are equal exactly when they come from the same write, in any rows"
   expect origins.all(origin => origins.count(other => other == origin) == 1)
 }
 
+test "only a call that stores something takes a write's number, and none is used again" {
+  var group = one_row()
+  expect group.add_row() == 1
+  group.write(0, 0, 4, "a")
+  expect group.write(1, 0, 0, "refused") fails :bad_width(0)
+  group.fill(1, 0, 0, "empty")
+  group.write(1, 0, 4, "b")
+  expect origin_at(group, 1, 0).write == 1
+
+  group.drop_row(1)
+  group.write(0, 4, 4, "c")
+  expect origin_at(group, 0, 0).write == 0 and origin_at(group, 0, 4).write == 2
+}
+
+test "a first piece says which cell of which repetition it begins with" {
+  var group = one_row()
+  group.fill(0, 0, 10, "w", width: 4)
+  middle = try group.first_piece(0, 5, 100)
+  expect middle.offset == 5 and shown_piece(middle) == "w[1..4]"
+  expect middle.fragment?.origin.repetition == 1
+
+  last = try group.first_piece(0, 8, 100)
+  expect last.offset == 8 and shown_piece(last) == "w[0..2]" and last.whole() is none
+  expect last.fragment?.origin.repetition == 2
+  expect group.first_piece(0, 5, 0) is none
+}
+
 test "a missing row comes before any other error, even for an empty range" {
   var group = two_branches()
   group.drop_row(0)
@@ -216,6 +243,16 @@ test "a join keeps the cells where two rows agree, and changes only its target" 
   // The rows still disagree, but only where row 0 has gaps already.
   expect not group.join(source_row: 1, target_row: 0)
   expect compared(group, 0, 1, 0, 16) == [(2, 2), (10, 2)]
+}
+
+test "rows that hold one value at different offsets agree at none of its cells" {
+  var group = one_row()
+  expect group.add_row() == 1
+  group.write(0, 0, 8, "p")
+  group.copy_range(source_row: 0, source: 0, target_row: 1, target: 1, size: 8)
+  expect compared(group, 0, 1, 0, 16) == [(0, 9)]
+  expect group.join(source_row: 1, target_row: 0)
+  expect shown(group, 0, 0, 16) == "gap(16)" and shown(group, 1, 1, 8) == "whole p"
 }
 
 test "a join of huge fills keeps just the repetition that's still in its place" {
@@ -399,6 +436,31 @@ test "two copies of a row that are handed over can each repair only their own va
   for target_row in 0..2 { group.copy_range(0, 100, target_row, 2, 2) }
   expect shown(group, 0, 0, 8) == "whole p"
   expect shown(group, 1, 0, 8) == "p[0..2] p[2..4] p[4..8]"
+}
+
+test "writes that are handed over are numbered in order of their lowest cells" {
+  var group = one_row(), row = Row<Text>.new()
+  group.write(0, 0, 4, "g")
+  row.write(0, 4, "a")
+  row.write(16, 4, "b")
+  row.copy_range(source: 16, target: -8, size: 2)
+  expect group.adopt_row(row) == 1
+  group.write(0, 4, 4, "h")
+  expect [0, 4].map(at => origin_at(group, 0, at).write) == [0, 3]
+  expect [-8, 0, 16].map(at => origin_at(group, 1, at).write) == [1, 2, 1]
+}
+
+test "a fill's repetitions are still separate writes once it's handed over" {
+  var group = Group<Text>.new(), row = Row<Text>.new()
+  row.fill(0, 16, "w", width: 8)
+  row.copy_range(source: 12, target: 100, size: 4)
+  row.erase(12, 4)
+  expect group.adopt_row(row) == 0
+  group.copy_range(source_row: 0, source: 4, target_row: 0, target: 12, size: 4)
+  expect shown(group, 0, 8, 8) == "w[0..4] w[4..8]"
+
+  group.copy_range(source_row: 0, source: 100, target_row: 0, target: 12, size: 4)
+  expect shown(group, 0, 8, 8) == "whole w"
 }
 
 test "writes that are gone from a row use up none of the group's numbers" {
