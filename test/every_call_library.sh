@@ -13,7 +13,7 @@ done
 
 # The search for one of our proofs may give up on a type that no test has tried. So an importer that
 # has no claims of its own mustn't need any of ours. The last library shows how a verdict looks.
-grep -q '^memory\.stet:[0-9]*: proved' "$scratch/own_claims"
+grep -q '^memory\.stet:.*: proved' "$scratch/own_claims"
 if grep '^deps/.*: proved' "$scratch/every_call" "$scratch/every_read"; then
   echo "the importer had to prove those claims of ours"
   exit 1

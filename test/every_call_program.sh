@@ -4,9 +4,10 @@
 . test/support/every_call.sh
 
 new_importer app tool empty
-{ every_call; echo 'fn main() { Console.print("{all_is_well()}") }'; } > src/main.stet
-stet release
-test "$(out/main)" = true
+for module in every_call own_claims; do
+  { $module; echo 'fn main() { Console.print("{all_is_well()}") }'; } > src/main.stet
+  expect_command_prints true
+done
 
 new_importer service server empty
 every_call | grep -v '^must terminate' > src/calls.stet  # A server never ends.

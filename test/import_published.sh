@@ -21,5 +21,4 @@ import local/memory
 fn main() { Console.print("{memory.is_whole(0, 8)} {memory.is_whole(0, 4)}") }
 END
 
-stet release
-test "$(out/main)" = "true false"
+expect_command_prints "true false"

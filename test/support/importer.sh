@@ -1,4 +1,4 @@
-# What the scripts that release pages, libraries and servers share. They read it in with `.`.
+# What the scripts that release an importer share. They read it in with `.`.
 set -eu
 
 package=$PWD
@@ -11,6 +11,13 @@ new_importer() {
   stet new "$@"
   cd "$1"
   stet add "$package" local/cells
+}
+
+# Releases the command in this folder, runs it, and fails unless it prints exactly these lines.
+expect_command_prints() {
+  stet release
+  out/main > "$scratch/printed"
+  printf '%s\n' "$1" | diff - "$scratch/printed"
 }
 
 # Makes a page whose release fails unless it shows "true".
