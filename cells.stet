@@ -11,7 +11,7 @@ part group
 // An importer's release proves these guards again for its own types. It doesn't use our
 // `proved require` lines, and in a page or a library it doesn't use a helper's claims either. So a
 // guard has to follow from plain `require` lines, types and the tests above it, and a helper whose
-// result it depends on is `inline` (test/every_call_library.sh).
+// result it depends on is `inline` (test/release_library.sh).
 must only panic explicitly
 
 import sorted { SortedMap }

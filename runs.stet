@@ -5,7 +5,7 @@
 // includes the highest cell wouldn't fit in an Int.
 //
 // A function that has a `proved require` is `internal`. If it were `pub`, each importer's release
-// would redo the proofs of its callers, and might give up on them (test/every_call_library.sh).
+// would redo the proofs of its callers, and might give up on them (test/release_library.sh).
 
 import sorted { SortedMap }
 

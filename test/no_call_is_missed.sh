@@ -1,7 +1,7 @@
 #!/bin/sh
 # Fails if the package has a public call that `every_call` doesn't make.
 set -eu
-. test/support/every_call.sh
+. test/support/programs.sh
 
 # `every_call` names each variable after its type, so `Row.write` is there as `row.write(`.
 calls=$(sed -En 's/^pub (inline )?fn ([A-Za-z_0-9.]*).*/\2/p' cells.stet group.stet)

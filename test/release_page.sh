@@ -3,6 +3,12 @@
 . test/support/importer.sh
 
 new_page
+for module in every_call every_read own_claims; do
+  { $module; echo 'view Page() { <p>"{all_is_well()}"</p> }'; } > site/src/app.stet
+  stet release
+done
+
+# These two make only some of the calls, and have no `must` line.
 cat > site/src/app.stet <<'END'
 import local/cells { Row }
 

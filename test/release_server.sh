@@ -1,13 +1,6 @@
 #!/bin/sh
-# Releases a command and a server that make every call.
+# Releases a server that imports the package.
 . test/support/importer.sh
-. test/support/every_call.sh
-
-new_importer app tool empty
-for module in every_call own_claims; do
-  { $module; echo 'fn main() { Console.print("{all_is_well()}") }'; } > src/main.stet
-  expect_command_prints true
-done
 
 new_importer service server empty
 every_call | grep -v '^must terminate' > src/calls.stet  # A server never ends.
