@@ -16,6 +16,7 @@ must only panic explicitly
 
 import sorted { SortedMap }
 import ./runs { Runs }
+import ./writes { Numbering }
 
 // The most pieces that `read` lists. A fill has a piece for each repetition, so without a limit a
 // read of a row that stores almost nothing could use up all memory.
@@ -132,8 +133,7 @@ pub fn Row.fill(edit self, offset: Int, size: Int, take value: T, width: Int = 1
     }
   }
 
-  if width < 1 { fail RangeError.bad_width(width) }
-  last = last_cell(offset, size) else return
+  last = last_cell_to_fill(offset, size, width) else return
   @runs.fill(offset, last, value, width)
 }
 
@@ -287,6 +287,13 @@ fn last_cell(offset: Int, size: Int) -> Int? fails RangeError {
   offset.checked_add(size - 1) else fail RangeError.past_end(offset, size)
 }
 
+// Like `last_cell`, but checks a fill's width first.
+fn last_cell_to_fill(offset: Int, size: Int, width: Int) -> Int? fails RangeError {
+  if width < 1 { fail RangeError.bad_width(width) }
+
+  last_cell(offset, size)
+}
+
 // The claims above describe the row a cell at a time, in these terms.
 
 // One cell of a value. `index` says which, and `write` and `repetition` are the value's Origin.
@@ -299,7 +306,7 @@ pub spec fn Row.cell(self, at: Int) -> Cell<T>? {
   claim if result is some(cell) { 0 <= cell.index < cell.width }
 
   cell = @runs.cell(at) else return none
-  write = @runs.writes[cell.write]
+  write = @runs.numbering.writes[cell.write]
   some(Cell {
     value: write.stored(),
     width: write.width,
@@ -309,7 +316,7 @@ pub spec fn Row.cell(self, at: Int) -> Cell<T>? {
   })
 }
 
-pub spec fn Row.write_count(self) -> Int { @runs.write_count }
+pub spec fn Row.write_count(self) -> Int { @runs.numbering.count }
 
 // Whether a range is inside the row.
 pub spec fn fits(offset: Int, size: Int) -> Bool {

@@ -6,14 +6,13 @@ pub type Group<T: Owned> {
   // A sorted map gives back the memory of entries that are removed, which a Map doesn't.
   rows: SortedMap<Int, Row<T>>,
   next_row: Int,
-  // A row's own count of writes falls behind these, and catches up only when that row is given new
-  // cells. So a write needn't visit the other rows.
-  next_write: Int,
-  writes: ProofOnly<List<Frozen<runs.Write<T>>>>,
+  // A call that gives a row new cells passes this to it. The other rows keep an earlier numbering,
+  // so a write needn't visit them.
+  numbering: Numbering<T>,
 }
-  claim @rows.is_valid() and @next_row >= 0 and @next_write == @writes.size
+  claim @rows.is_valid() and @next_row >= 0
   claim every entry in @rows.entries() {
-    0 <= entry.key < @next_row and entry.value.runs.is_part_of(@writes)
+    0 <= entry.key < @next_row and @numbering.extends(entry.value.runs.numbering)
   }
 
 // This isn't a case of RangeError, since programs that use a row on its own may match all of those.
@@ -31,7 +30,7 @@ pub fn Group.new() -> Group<T> {
   claim result.rows_added() == 0 and result.write_count() == 0
   claim every row: Int { not result.has(row) }
 
-  Group { rows: SortedMap.new(), next_row: 0, next_write: 0, writes: proof_only([]) }
+  Group { rows: SortedMap.new(), next_row: 0, numbering: Numbering.new() }
 }
 
 // Adds an empty row, and returns its number.
@@ -51,9 +50,7 @@ pub fn Group.adopt_row(edit self, take row: Row<T>) -> Int {
     if @cell(result, at) is some(cell) { cell.write >= (old self).write_count() }
   }
 
-  adopted = Row { runs: row.runs.renumbered(@next_write, @writes) }
-  @next_write = adopted.runs.write_count
-  @writes = adopted.runs.writes
+  adopted = Row { runs: row.runs.renumbered(edit @numbering) }
   @add(adopted)
 }
 
@@ -136,10 +133,8 @@ pub fn Group.fill(edit self, row: Int, offset: Int, size: Int, take value: T, wi
   }
 
   edit changed = @rows.get(row) else fail MissingRow { row }
-  changed.runs.catch_up(@next_write, @writes)
-  changed.fill(offset, size, value, width)
-  @next_write = changed.runs.write_count
-  @writes = changed.runs.writes
+  last = last_cell_to_fill(offset, size, width) else return
+  changed.runs.fill_in_group(edit @numbering, offset, last, value, width)
 }
 
 // Makes the `size` cells from `target` on in `target_row` hold what those from `source` on in
@@ -180,8 +175,7 @@ pub fn Group.copy_range(
   copies = original.runs.copies_of(source, last, target)
 
   edit changed = @rows.get(target_row) else fail MissingRow { row: target_row }
-  changed.runs.catch_up(@next_write, @writes)
-  changed.runs.paste(copies, target, target_last)
+  changed.runs.paste(@numbering, copies, target, target_last)
 }
 
 // Does `Row.erase` in one of the rows.
@@ -329,7 +323,7 @@ fn Group.find(self, row: Int) -> read Row<T> fails MissingRow {
 }
 
 fn Group.add(edit self, take row: Row<T>) -> Int {
-  proved require row.runs.is_part_of(@writes)
+  proved require @numbering.extends(row.runs.numbering)
   claim @has_added(old self, result) and identical(@row(result), old row)
 
   number = @next_row
@@ -358,7 +352,7 @@ pub spec fn Group.cell(self, row: Int, at: Int) -> Cell<T>? {
 // How many rows there have been, including those that were dropped.
 pub spec fn Group.rows_added(self) -> Int { @next_row }
 
-pub spec fn Group.write_count(self) -> Int { @next_write }
+pub spec fn Group.write_count(self) -> Int { @numbering.count }
 
 pub spec fn Group.first_missing(self, first_row: Int, second_row: Int) -> Int {
   if @has(first_row) { second_row } else { first_row }

@@ -2,7 +2,7 @@
 // its proofs, and the package's users can't import it.
 import sorted
 import ./cells { Group, Piece, Row }
-import ./runs
+import ./writes
 
 // Whatever the row held before, a value that's just been written reads back whole.
 pub fn write_then_read(edit row: Row<Text>, offset: Int, width: Int, value: Text) -> Bool {
@@ -93,7 +93,7 @@ pub type Change = write | fill | copy_range | erase
 // A change panics only if the row has run out of write numbers, or its sorted map has 2^48 entries.
 // The claim names a private function of the map's, so it's kept out of the code that users import.
 pub fn change(edit row: Row<Text>, call: Change, offset: Int, size: Int, other: Int, value: Text) {
-  claim never panics except [runs.out_of_write_numbers, sorted.SortedMap.count_one_more]
+  claim never panics except [writes.out_of_write_numbers, sorted.SortedMap.count_one_more]
 
   match call {
     :write => row.write(offset, size, value)
@@ -282,7 +282,7 @@ pub fn change_group(
 ) {
   claim terminates
   claim never panics except [
-    runs.out_of_write_numbers,
+    writes.out_of_write_numbers,
     cells.out_of_row_numbers,
     sorted.SortedMap.count_one_more,
   ]

@@ -8,23 +8,10 @@
 // would redo the proofs of its callers, and might give up on them (test/release_library.sh).
 
 import sorted { SortedMap }
+import ./writes { Numbering, Write }
 
 // Whether `first..=last` has at least one cell, and a size that fits in an Int.
 pub fn is_range(first: Int, last: Int) -> Bool { 0 <= i128(last) - first < Int.max_value() }
-
-// One call that stored a value, which repeats every `width` cells. All the runs that come from it
-// share it, and the value is dropped with the last of them.
-//
-// The value is kept apart, so that a write that's renumbered can share it and take no room for it.
-// Keeping the number in each Run would do too, but makes every row about a tenth slower.
-pub data Write<T: Owned> { number: Int, storage: Frozen<T>, width: Int } where width >= 1
-
-pub fn Write.stored(self) -> read T { @storage.value }
-
-// Returns a write of the same value and width that has another number.
-fn renumber<T: Owned>(write: Frozen<Write<T>>, number: Int) -> Frozen<Write<T>> {
-  Frozen.of(Write { number, storage: write.storage, width: write.width })
-}
 
 // Neighboring cells that hold consecutive cells of one write. `position` says which of the write's
 // cells is at `first`.
@@ -59,13 +46,12 @@ fn Run.is_continued_by(self, next: Run<T>) -> Bool {
 // single search finds the run that holds a cell, or else the next one.
 pub type Runs<T: Owned> {
   by_last: SortedMap<Int, Run<T>>,
-  pub readonly write_count: Int,
-  // Every write so far, by number. It shows that runs with the same number have the same value.
-  pub readonly writes: ProofOnly<List<Frozen<Write<T>>>>,
+  // In a group, this is the group's numbering as it was when the row was last given cells.
+  pub readonly numbering: Numbering<T>,
 }
-  claim @by_last.is_valid() and @write_count == @writes.size
+  claim @by_last.is_valid()
   claim every entry in @by_last.entries() {
-    entry.key == entry.value.last and entry.value.comes_from(@writes)
+    entry.key == entry.value.last and @numbering.has(entry.value.write)
   }
   claim every a in @by_last.entries() {
     every b in @by_last.entries() {
@@ -74,9 +60,9 @@ pub type Runs<T: Owned> {
   }
 
 pub fn Runs.new() -> Runs<T> {
-  claim result.write_count == 0 and every offset: Int { result.cell(offset) is none }
+  claim result.numbering.count == 0 and every offset: Int { result.cell(offset) is none }
 
-  Runs { by_last: SortedMap.new(), write_count: 0, writes: proof_only([]) }
+  Runs { by_last: SortedMap.new(), numbering: Numbering.new() }
 }
 
 // Returns the lowest run that overlaps `first..=last`.
@@ -96,60 +82,61 @@ internal inline fn Runs.first_in(self, first: Int, last: Int) -> read Run<T>? {
 // Makes `first..=last` hold a new write.
 pub fn Runs.fill(edit self, first: Int, last: Int, take value: T, width: Int) {
   require is_range(first, last) and width >= 1
-  claim @write_count == old @write_count + 1 and identical(@writes[..old @write_count], old @writes)
-  claim identical(@writes[old @write_count].stored(), old value)
-  claim @writes[old @write_count].width == width
+  spec number = old @numbering.count
+
+  claim @numbering.count == number + 1 and @numbering.extends(old @numbering)
+  claim identical(@numbering.writes[number].stored(), old value)
+  claim @numbering.writes[number].width == width
   claim every offset: Int {
     @cell(offset)
       == if first <= offset <= last {
-        some(Cell { write: old @write_count, position: offset - first })
+        some(Cell { write: number, position: offset - first })
       } else {
         (old self).cell(offset)
       }
   }
 
   @erase(first, last)
-  write = Frozen.of(Write { number: @write_count, storage: Frozen.of(value), width })
-  @count_write(write)
+  write = @numbering.add(Frozen.of(value), width)
   @add(Run { first, last, write, position: 0 })
 }
 
-// Records a write that has taken the next number.
-fn Runs.count_write(edit self, write: Frozen<Write<T>>) {
-  claim identical(@writes, old @writes + [write])
-  claim every offset: Int { @cell(offset) == (old self).cell(offset) }
+// Does `fill` in a row of a group, and takes the write's number from the group's numbering.
+internal fn Runs.fill_in_group(
+  edit self,
+  edit numbering: Numbering<T>,
+  first: Int,
+  last: Int,
+  take value: T,
+  width: Int,
+) {
+  require is_range(first, last) and width >= 1
+  proved require numbering.extends(@numbering)
 
-  @write_count = @write_count.checked_add(1) else out_of_write_numbers()
-  @writes = proof_only(@writes + [write])
+  @catch_up(numbering)
+  @fill(first, last, value, width)
+  numbering = @numbering
 }
 
-pub fn out_of_write_numbers() -> never { panic("a row has run out of numbers for its writes") }
-
-// Takes on the writes of the group that this row is in, so that it numbers its next one after them.
-internal fn Runs.catch_up(edit self, write_count: Int, writes: ProofOnly<List<Frozen<Write<T>>>>) {
-  proved require write_count == writes.size and @is_part_of(writes)
-  claim identical(@writes, writes)
+// Takes on a later numbering, so that the row can be given cells of the writes that are new in it.
+fn Runs.catch_up(edit self, numbering: Numbering<T>) {
+  proved require numbering.extends(@numbering)
+  claim identical(@numbering, numbering)
   claim every offset: Int { @cell(offset) == (old self).cell(offset) }
 
-  @write_count = write_count
-  @writes = writes
+  @numbering = numbering
 }
 
-// Returns a row with the same cells, whose writes are numbered after those that a group has made.
+// Returns a row with the same cells, whose writes take the next numbers of a group's numbering.
 // Only those that still have a cell get a number, so a row's past can't use up the group's numbers.
-internal fn Runs.renumbered(
-  self,
-  write_count: Int,
-  writes: ProofOnly<List<Frozen<Write<T>>>>,
-) -> Runs<T> {
-  proved require write_count == writes.size
-  claim writes.size <= result.writes.size and identical(result.writes[..writes.size], writes)
+internal fn Runs.renumbered(self, edit numbering: Numbering<T>) -> Runs<T> {
+  claim identical(result.numbering, numbering) and numbering.extends(old numbering)
   claim every offset: Int {
     if @cell(offset) is some(before) {
       result.cell(offset) is some(after)
         and after.position == before.position
-        and after.write >= write_count
-        and result.writes[after.write].is_like(@writes[before.write])
+        and after.write >= (old numbering).count
+        and numbering.writes[after.write].is_like(@numbering.writes[before.write])
     } else {
       result.cell(offset) is none
     }
@@ -161,7 +148,7 @@ internal fn Runs.renumbered(
     }
   }
 
-  var row = Runs { by_last: SortedMap.new(), write_count, writes }
+  var row = Runs { by_last: SortedMap.new(), numbering }
   var by_old_number = Map<Int, Frozen<Write<T>>>()
   spec all = @by_last.entries()
   spec var done = 0
@@ -172,14 +159,14 @@ internal fn Runs.renumbered(
 
   for entry in @by_last.iter() {
     invariant 0 <= done <= all.size and identical(_rest.remaining(), all[done..])
-    invariant writes.size <= row.writes.size and identical(row.writes[..writes.size], writes)
+    invariant identical(row.numbering, numbering) and numbering.extends(old numbering)
 
     // Each write that's been met has a new number of its own.
     invariant every number, write in by_old_number {
-      0 <= number < @writes.size
-        and write_count <= write.number < row.writes.size
-        and identical(write, row.writes[write.number])
-        and write.is_like(@writes[number])
+      0 <= number < @numbering.count
+        and write.number >= (old numbering).count
+        and numbering.has(write)
+        and write.is_like(@numbering.writes[number])
     }
 
     invariant every a, first in by_old_number {
@@ -204,8 +191,8 @@ internal fn Runs.renumbered(
 
     prove done == 0 or all[done - 1].key < run.first
     write = copy by_old_number.get(run.write.number) else {
-      added = renumber(run.write, row.write_count)
-      row.count_write(added)
+      added = numbering.add(run.write.storage, run.write.width)
+      row.catch_up(numbering)
       by_old_number[run.write.number] = added
       added
     }
@@ -220,7 +207,7 @@ internal fn Runs.renumbered(
 // Empties `first..=last`, and keeps the parts of any runs that stick out of it.
 internal fn Runs.erase(edit self, first: Int, last: Int) {
   proved require first <= last
-  claim identical(@writes, old @writes) and @is_gap(first, last)
+  claim identical(@numbering, old @numbering) and @is_gap(first, last)
   claim @agrees_outside(old self, first, last)
 
   var start = first
@@ -239,7 +226,7 @@ internal fn Runs.erase(edit self, first: Int, last: Int) {
 
 // Empties each of the spans, and returns whether any of them held anything.
 pub fn Runs.erase_all(edit self, spans: [Span]) -> Bool {
-  claim identical(@writes, old @writes)
+  claim identical(@numbering, old @numbering)
   claim every offset: Int {
     @cell(offset) == if is_in_any(offset, spans) { none } else { (old self).cell(offset) }
   }
@@ -249,7 +236,7 @@ pub fn Runs.erase_all(edit self, spans: [Span]) -> Bool {
   var has_changed = false
   spec var lost = 0  // A cell that has changed, if any has.
   for done, span in spans {
-    invariant identical(@writes, old @writes)
+    invariant identical(@numbering, old @numbering)
     invariant every offset: Int {
       @cell(offset) == if is_in_any(offset, spans[..done]) { none } else { (old self).cell(offset) }
     }
@@ -273,7 +260,7 @@ pub fn Runs.erase_all(edit self, spans: [Span]) -> Bool {
 // Makes the cells from `target` on hold what `first..=last` holds now, gaps included.
 pub fn Runs.copy_range(edit self, first: Int, last: Int, target: Int) {
   require is_range(first, last) and target + (last - first) <= Int.max_value()
-  claim identical(@writes, old @writes)
+  claim identical(@numbering, old @numbering)
   claim every offset: Int {
     @cell(offset) == (old self).cell(
       if target <= offset <= target + (last - first) { first + (offset - target) } else { offset }
@@ -281,17 +268,24 @@ pub fn Runs.copy_range(edit self, first: Int, last: Int, target: Int) {
   }
 
   copies = @copies_of(first, last, target)
-  @paste(copies, target, target + (last - first))
+  @paste(copy @numbering, copies, target, target + (last - first))
 }
 
-// Makes `first..=last` hold just these runs, which may be copies from another row of its group.
-internal fn Runs.paste(edit self, take copies: List<Run<T>>, first: Int, last: Int) {
-  proved require first <= last and are_in_order(copies)
+// Makes `first..=last` hold just these runs. `numbering` is the row's own or its group's, so they
+// may be copies from another row.
+internal fn Runs.paste(
+  edit self,
+  numbering: Numbering<T>,
+  take copies: List<Run<T>>,
+  first: Int,
+  last: Int,
+) {
+  proved require numbering.extends(@numbering) and first <= last and are_in_order(copies)
   proved require every run in copies {
-    run.comes_from(@writes) and first <= run.first and run.last <= last
+    numbering.has(run.write) and first <= run.first and run.last <= last
   }
 
-  claim identical(@writes, old @writes) and @agrees_outside(old self, first, last)
+  claim identical(@numbering, numbering) and @agrees_outside(old self, first, last)
   claim every run in old copies { @holds(run) }
   claim every offset: Int {
     if first <= offset <= last and @cell(offset) is not none {
@@ -299,11 +293,12 @@ internal fn Runs.paste(edit self, take copies: List<Run<T>>, first: Int, last: I
     }
   }
 
+  @catch_up(numbering)
   @erase(first, last)
   spec all = copies
   for done, run in take copies {
     // Nothing outside the range changes.
-    invariant identical(@writes, old @writes) and @agrees_outside(old self, first, last)
+    invariant identical(@numbering, numbering) and @agrees_outside(old self, first, last)
 
     // The range holds the runs that have been added so far,
     invariant every i in 0..done { @holds(all[i]) }
@@ -417,8 +412,8 @@ inline fn Runs.stretch_from(self, first: Int, last: Int) -> Stretch {
 
 // Stores a run in cells that are empty, as one run with any neighbor that it lines up with.
 fn Runs.add_and_join(edit self, take run: Run<T>) {
-  proved require run.comes_from(@writes) and @is_gap(run.first, run.last)
-  claim identical(@writes, old @writes) and @holds(old run)
+  proved require @numbering.has(run.write) and @is_gap(run.first, run.last)
+  claim identical(@numbering, old @numbering) and @holds(old run)
   claim @agrees_outside(old self, old run.first, old run.last)
 
   joined = @join_previous(run)
@@ -427,8 +422,8 @@ fn Runs.add_and_join(edit self, take run: Run<T>) {
 
 // Returns `run` with the one before it, which is removed, if the two line up.
 fn Runs.join_previous(edit self, run: Run<T>) -> Run<T> {
-  proved require run.comes_from(@writes) and @is_gap(run.first, run.last)
-  claim identical(@writes, old @writes) and @gave_up(old self, run, result)
+  proved require @numbering.has(run.write) and @is_gap(run.first, run.last)
+  claim identical(@numbering, old @numbering) and @gave_up(old self, run, result)
   claim result.last == run.last and @stops_before(result)
 
   if run.first == Int.min_value() { return run }
@@ -442,8 +437,8 @@ fn Runs.join_previous(edit self, run: Run<T>) -> Run<T> {
 
 // Returns `run` with the one after it, which is removed, if the two line up.
 fn Runs.join_next(edit self, run: Run<T>) -> Run<T> {
-  proved require run.comes_from(@writes) and @is_gap(run.first, run.last)
-  claim identical(@writes, old @writes) and @gave_up(old self, run, result)
+  proved require @numbering.has(run.write) and @is_gap(run.first, run.last)
+  claim identical(@numbering, old @numbering) and @gave_up(old self, run, result)
   claim result.first == run.first and @stops_after(result)
 
   if run.last == Int.max_value() { return run }
@@ -457,11 +452,11 @@ fn Runs.join_next(edit self, run: Run<T>) -> Run<T> {
 
 // Stores a run in cells that are empty, if it lines up with neither neighbor.
 fn Runs.add(edit self, take run: Run<T>) {
-  proved require run.comes_from(@writes)
+  proved require @numbering.has(run.write)
     and @is_gap(run.first, run.last)
     and @stops_before(run)
     and @stops_after(run)
-  claim identical(@writes, old @writes) and @holds(old run)
+  claim identical(@numbering, old @numbering) and @holds(old run)
   claim @agrees_outside(old self, old run.first, old run.last)
 
   prove every entry in @by_last.entries() {
@@ -475,7 +470,7 @@ fn Runs.add(edit self, take run: Run<T>) {
 
 fn Runs.remove(edit self, run: Run<T>) {
   proved require @has(run)
-  claim identical(@writes, old @writes) and @is_gap(run.first, run.last)
+  claim identical(@numbering, old @numbering) and @is_gap(run.first, run.last)
   claim @agrees_outside(old self, run.first, run.last)
 
   proof is_stored(self, run)
@@ -491,7 +486,7 @@ pub spec data Cell { write: Int, position: Int }
 pub spec fn Runs.cell(self, offset: Int) -> Cell? {
   opaque
 
-  claim if result is some(cell) { 0 <= cell.write < @writes.size and cell.position >= 0 }
+  claim if result is some(cell) { 0 <= cell.write < @numbering.count and cell.position >= 0 }
   claim if result is not none { Int.min_value() <= offset <= Int.max_value() }
   claim (result is none) == every entry in @by_last.entries() { not entry.value.covers(offset) }
   claim every entry in @by_last.entries() {
@@ -502,20 +497,11 @@ pub spec fn Runs.cell(self, offset: Int) -> Cell? {
   some(@by_last.entries()[at].value.cell(offset))
 }
 
-// Whether two writes have the same value and width.
-pub spec fn Write.is_like(self, other: Write<T>) -> Bool {
-  @width == other.width and identical(@stored(), other.stored())
-}
-
 pub spec fn Run.covers(self, offset: Int) -> Bool { @first <= offset <= @last }
 
 // What this run has at `offset`, or would have if it reached that far.
 pub spec fn Run.cell(self, offset: Int) -> Cell {
   Cell { write: @write.number, position: @position + (offset - @first) }
-}
-
-pub spec fn Run.comes_from(self, writes: [Frozen<Write<T>>]) -> Bool {
-  0 <= @write.number < writes.size and identical(@write, writes[@write.number])
 }
 
 spec fn are_apart<T: Owned>(a: Run<T>, b: Run<T>) -> Bool {
@@ -545,18 +531,13 @@ pub spec fn Runs.stops_after(self, run: Run<T>) -> Bool {
 
 // Whether this is one of the row's runs.
 pub spec fn Runs.has(self, run: Run<T>) -> Bool {
-  run.comes_from(@writes) and @holds(run) and @stops_before(run) and @stops_after(run)
+  @numbering.has(run.write) and @holds(run) and @stops_before(run) and @stops_after(run)
 }
 
 pub spec fn Runs.agrees_outside(self, other: Runs<T>, first: Int, last: Int) -> Bool {
   every offset: Int {
     first <= offset <= last or @cell(offset) == other.cell(offset)
   }
-}
-
-// Whether this row's writes are the first of those that its group has made.
-pub spec fn Runs.is_part_of(self, writes: [Frozen<Write<T>>]) -> Bool {
-  @writes.size <= writes.size and every i in 0..@writes.size { identical(@writes[i], writes[i]) }
 }
 
 pub spec fn is_in_any(offset: Int, spans: [Span]) -> Bool {
@@ -585,7 +566,7 @@ spec fn Run.is_copy_of(self, source: Run<T>, first: Int, last: Int, target: Int)
 // Whether `copies` are in order, inside the target range, and right about the cells they came from.
 pub spec fn Runs.are_copies(self, copies: [Run<T>], first: Int, last: Int, target: Int) -> Bool {
   (every run in copies {
-    run.comes_from(@writes) and target <= run.first and run.last <= target + (last - first)
+    @numbering.has(run.write) and target <= run.first and run.last <= target + (last - first)
   })
     and (every run in copies {
       every offset: Int {
@@ -603,7 +584,7 @@ pub spec fn are_in_order<T: Owned>(runs: [Run<T>]) -> Bool {
 
 // Whether `joined` is `run` plus cells that have been removed since `before`, and no others were.
 spec fn Runs.gave_up(self, before: Runs<T>, run: Run<T>, joined: Run<T>) -> Bool {
-  joined.comes_from(@writes)
+  @numbering.has(joined.write)
     and joined.first <= run.first
     and run.last <= joined.last
     and joined.cell(run.first) == run.cell(run.first)

@@ -32,11 +32,3 @@ test "a copy that fills a hole in a run leaves a single run" {
   runs.copy_range(20, 21, 2)
   expect layout(runs) == [(0, 7, 0), (20, 21, 2)]
 }
-
-test "a write keeps its value and width, however often it's renumbered" {
-  first = Frozen.of(Write<Text> { number: 0, storage: Frozen.of("x"), width: 8 })
-  second = renumber(first, 5)
-  third = renumber(second, 9)
-  expect [first, second, third].map(write => write.number) == [0, 5, 9]
-  expect [first, second, third].all(write => write.stored() == "x" and write.width == 8)
-}

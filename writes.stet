@@ -1,0 +1,57 @@
+// The writes that cells come from, and how they're numbered.
+
+// One call that stored a value, which repeats every `width` cells. All the runs that come from it
+// share it, and the value is dropped with the last of them.
+//
+// The value is kept apart, so that a write that's renumbered can share it and take no room for it.
+// Keeping the number in each Run would do too, but makes every row about a tenth slower.
+pub data Write<T: Owned> { number: Int, storage: Frozen<T>, width: Int } where width >= 1
+
+pub fn Write.stored(self) -> read T { @storage.value }
+
+// Numbers the writes of a row on its own, or of a whole group, from 0.
+pub type Numbering<T: Owned> {
+  pub readonly count: Int,
+  // Every write so far, by number. It shows that runs with the same number have the same value.
+  pub readonly writes: ProofOnly<List<Frozen<Write<T>>>>,
+}
+  claim @count == @writes.size
+
+pub fn Numbering.new() -> Numbering<T> {
+  claim result.count == 0
+
+  Numbering { count: 0, writes: proof_only([]) }
+}
+
+// Returns a new write, which has the next number.
+pub fn Numbering.add(edit self, take storage: Frozen<T>, width: Int) -> Frozen<Write<T>> {
+  require width >= 1
+  claim identical(@writes, old @writes + [result])
+  claim result.number == old @count and result.width == width
+  claim identical(result.storage, old storage)
+
+  write = Frozen.of(Write { number: @count, storage, width })
+  @count = @count.checked_add(1) else out_of_write_numbers()
+  @writes = proof_only(@writes + [write])
+  write
+}
+
+pub fn out_of_write_numbers() -> never { panic("a row has run out of numbers for its writes") }
+
+// The claims about writes use these terms.
+
+// Whether this is the write that has its number.
+pub spec fn Numbering.has(self, write: Frozen<Write<T>>) -> Bool {
+  0 <= write.number < @count and identical(write, @writes[write.number])
+}
+
+// Whether this has all the writes of an earlier numbering, and perhaps more after them.
+pub spec fn Numbering.extends(self, earlier: Numbering<T>) -> Bool {
+  earlier.count <= @count
+    and every i in 0..earlier.count { identical(@writes[i], earlier.writes[i]) }
+}
+
+// Whether two writes have the same value and width.
+pub spec fn Write.is_like(self, other: Write<T>) -> Bool {
+  @width == other.width and identical(@stored(), other.stored())
+}
