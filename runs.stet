@@ -8,7 +8,7 @@
 // would redo the proofs of its callers, and might give up on them (test/release_library.sh).
 
 import sorted { SortedMap }
-import ./writes { Numbering, Write }
+import ./writes { Numbering, Renumbering, Write }
 
 // Whether `first..=last` has at least one cell, and a size that fits in an Int.
 pub fn is_range(first: Int, last: Int) -> Bool { 0 <= i128(last) - first < Int.max_value() }
@@ -131,76 +131,27 @@ fn Runs.catch_up(edit self, numbering: Numbering<T>) {
 // Only those that still have a cell get a number, so a row's past can't use up the group's numbers.
 internal fn Runs.renumbered(self, edit numbering: Numbering<T>) -> Runs<T> {
   claim identical(result.numbering, numbering) and numbering.extends(old numbering)
-  claim every offset: Int {
-    if @cell(offset) is some(before) {
-      result.cell(offset) is some(after)
-        and after.position == before.position
-        and after.write >= (old numbering).count
-        and numbering.writes[after.write].is_like(@numbering.writes[before.write])
-    } else {
-      result.cell(offset) is none
-    }
-  }
-
-  claim every a: Int {
-    every b: Int {
-      (result.cell(a)?.write == result.cell(b)?.write) == (@cell(a)?.write == @cell(b)?.write)
-    }
-  }
+  claim result.is_renumbering_of(self, first_number: (old numbering).count)
 
   var row = Runs { by_last: SortedMap.new(), numbering }
-  var by_old_number = Map<Int, Frozen<Write<T>>>()
+  var renumbering = Renumbering.new(source: @numbering, target: numbering)
   spec all = @by_last.entries()
   spec var done = 0
-  proof @by_last.iter().is_ascending_when_valid()
-  prove every j in 0..all.size {
-    every i in 0..j { all[i].key < all[j].value.first }
-  }
+  proof runs_come_in_order(self, @by_last.iter())
 
   for entry in @by_last.iter() {
     invariant 0 <= done <= all.size and identical(_rest.remaining(), all[done..])
-    invariant identical(row.numbering, numbering) and numbering.extends(old numbering)
+    invariant identical(renumbering.source, @numbering) and identical(renumbering.start, numbering)
+    invariant identical(row.numbering, renumbering.numbering)
+    invariant row.is_renumbered_before(self, renumbering, @start_of_run(done))
 
-    // Each write that's been met has a new number of its own.
-    invariant every number, write in by_old_number {
-      0 <= number < @numbering.count
-        and write.number >= (old numbering).count
-        and numbering.has(write)
-        and write.is_like(@numbering.writes[number])
-    }
-
-    invariant every a, first in by_old_number {
-      every b, second in by_old_number { (first.number == second.number) == (a == b) }
-    }
-
-    // The runs so far have been added, with those numbers.
-    invariant every offset: Int {
-      if done > 0 and offset <= all[done - 1].key and @cell(offset) is some(cell) {
-        by_old_number.get(cell.write) is some(write)
-          and row.cell(offset) == some(Cell { ..cell, write: write.number })
-      } else {
-        row.cell(offset) is none
-      }
-    }
-
-    run = entry.value
-    prove @holds(run)
-    prove every offset: Int {
-      if offset < run.first and (done == 0 or all[done - 1].key < offset) { @cell(offset) is none }
-    }
-
-    prove done == 0 or all[done - 1].key < run.first
-    write = copy by_old_number.get(run.write.number) else {
-      added = numbering.add(run.write.storage, run.write.width)
-      row.catch_up(numbering)
-      by_old_number[run.write.number] = added
-      added
-    }
-
-    row.add(Run { ..run, write })
+    write = renumbering.replacement(entry.value.write)
+    row.catch_up(renumbering.numbering)
+    row.add(Run { ..entry.value, write })
     spec done += 1
   }
 
+  numbering = renumbering.numbering
   row
 }
 
@@ -326,10 +277,7 @@ pub fn Runs.copies_of(self, first: Int, last: Int, target: Int) -> List<Run<T>> 
 
   var copies = List<Run<T>>()
   spec ahead = @by_last.iter().at_least(first).entries()
-  proof @by_last.iter().at_least(first).is_ascending_when_valid()
-  prove every j in 0..ahead.size {
-    every i in 0..j { ahead[i].value.last < ahead[j].value.first }
-  }
+  proof runs_come_in_order(self, @by_last.iter().at_least(first))
 
   for entry in @by_last.iter().at_least(first) {
     invariant copies.size <= ahead.size and identical(_rest.remaining(), ahead[copies.size..])
@@ -540,6 +488,48 @@ pub spec fn Runs.agrees_outside(self, other: Runs<T>, first: Int, last: Int) -> 
   }
 }
 
+// Whether two rows differ only in the numbers of their writes, which here start at `first_number`.
+// Two cells come from one write in this row exactly when they do in the other.
+pub spec fn Runs.is_renumbering_of(self, other: Runs<T>, first_number: Int) -> Bool {
+  (every offset: Int {
+    if other.cell(offset) is some(before) {
+      @cell(offset) is some(after)
+        and after.position == before.position
+        and after.write >= first_number
+        and @numbering.writes[after.write].is_like(other.numbering.writes[before.write])
+    } else {
+      @cell(offset) is none
+    }
+  })
+    and every a: Int {
+      every b: Int {
+        (@cell(a)?.write == @cell(b)?.write) == (other.cell(a)?.write == other.cell(b)?.write)
+      }
+    }
+}
+
+// Whether this row has just the cells of `source` that are before `end`, with their new numbers.
+spec fn Runs.is_renumbered_before(
+  self,
+  source: Runs<T>,
+  renumbering: Renumbering<T>,
+  end: Int,
+) -> Bool {
+  every offset: Int {
+    if offset < end and source.cell(offset) is some(cell) {
+      renumbering.by_old_number.get(cell.write) is some(write)
+        and @cell(offset) == some(Cell { ..cell, write: write.number })
+    } else {
+      @cell(offset) is none
+    }
+  }
+}
+
+// The first cell of the run that has `index` others before it, or else the end of the row.
+spec fn Runs.start_of_run(self, index: Int) -> Int {
+  @by_last.entries().get(index)?.value.first else (Int.max_value() + 1)
+}
+
 pub spec fn is_in_any(offset: Int, spans: [Span]) -> Bool {
   any span in spans { span.first <= offset <= span.last }
 }
@@ -595,6 +585,19 @@ spec fn Runs.gave_up(self, before: Runs<T>, run: Run<T>, joined: Run<T>) -> Bool
         before.cell(offset) == some(joined.cell(offset))
       }
     }
+}
+
+// An iterator over some of a row's runs gives them from left to right.
+proof fn runs_come_in_order<T: Owned>(runs: Runs<T>, iterator: sorted.Iter<Int, Run<T>>) {
+  require iterator.is_valid()
+  require every entry in iterator.entries() { sorted.has_entry(runs.by_last.entries(), entry) }
+  claim every j in 0..iterator.entries().size {
+    every i in 0..j {
+      iterator.entries()[i].value.last < iterator.entries()[j].value.first
+    }
+  }
+
+  iterator.is_ascending_when_valid()
 }
 
 // Runs are as long as they can be, so what the cells hold settles which entries the map has.

@@ -38,6 +38,55 @@ pub fn Numbering.add(edit self, take storage: Frozen<T>, width: Int) -> Frozen<W
 
 pub fn out_of_write_numbers() -> never { panic("a row has run out of numbers for its writes") }
 
+// Gives some of a row's writes the next numbers of a group, in the order that they're asked for.
+pub type Renumbering<T: Owned> {
+  // The row's numbering, and the group's before any of the row's writes was added to it.
+  pub readonly source: ProofOnly<Numbering<T>>,
+  pub readonly start: ProofOnly<Numbering<T>>,
+  pub readonly numbering: Numbering<T>,
+  pub readonly by_old_number: Map<Int, Frozen<Write<T>>>,
+}
+  claim @numbering.extends(@start)
+  claim every number, write in @by_old_number {
+    0 <= number < @source.count
+      and write.number >= @start.count
+      and @numbering.has(write)
+      and write.is_like(@source.writes[number])
+  }
+  // No two writes share a new number.
+  claim every a, first in @by_old_number {
+    every b, second in @by_old_number { (first.number == second.number) == (a == b) }
+  }
+
+pub fn Renumbering.new(source: Numbering<T>, target: Numbering<T>) -> Renumbering<T> {
+  Renumbering {
+    source: proof_only(source),
+    start: proof_only(target),
+    numbering: target,
+    by_old_number: Map(),
+  }
+}
+
+// Returns the write that replaces one of the row's, and adds it the first time that it's asked for.
+internal fn Renumbering.replacement(edit self, write: Frozen<Write<T>>) -> Frozen<Write<T>> {
+  proved require @source.has(write)
+  claim identical(@source, old @source) and identical(@start, old @start)
+  claim @numbering.extends(old @numbering)
+  claim every number: Int {
+    identical(
+      @by_old_number.get(number),
+      if number == write.number { some(result) } else { (old @by_old_number).get(number) },
+    )
+  }
+
+  claim if (old @by_old_number).get(write.number) is some(known) { identical(result, known) }
+
+  if @by_old_number.get(write.number) is some(known) { return known }
+  added = @numbering.add(write.storage, write.width)
+  @by_old_number[write.number] = added
+  added
+}
+
 // The claims about writes use these terms.
 
 // Whether this is the write that has its number.
