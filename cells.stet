@@ -8,10 +8,15 @@ pub module
 
 part group
 
-// An importer's release proves these guards again for its own types. It doesn't use our
-// `proved require` lines, and in a page or a library it doesn't use a helper's claims either. So a
-// guard has to follow from plain `require` lines, types and the tests above it, and a helper whose
-// result it depends on is `inline` (test/release_library.sh).
+// An importer's release proves the package's guards again for its own types, and has fewer facts
+// than `stet prove` has here. It doesn't use our `proved require` lines, and in a page or a library
+// it doesn't use a helper's claims either. So in every module:
+// - A guard has to follow from plain `require` lines, types and the conditions above it, even if
+//   that means testing something that's always true.
+// - A helper is `inline` if a guard depends on its result.
+// - A function that has a `proved require` is private or `internal`. If it were `pub`, each
+//   importer's release would redo the proofs of its callers, and might give up on them.
+// Only the scripts test/release_*.sh notice when one of these rules is broken.
 must only panic explicitly
 
 import sorted { SortedMap }
@@ -305,14 +310,14 @@ pub spec fn Row.cell(self, at: Int) -> Cell<T>? {
   claim if result is some(cell) { cell.write < @write_count() }
   claim if result is some(cell) { 0 <= cell.index < cell.width }
 
-  cell = @runs.cell(at) else return none
-  write = @runs.numbering.writes[cell.write]
+  held = @runs.cell(at) else return none
+  write = @runs.numbering.writes[held.write]
   some(Cell {
     value: write.stored(),
     width: write.width,
-    index: cell.position % write.width,
-    write: cell.write,
-    repetition: cell.position / write.width,
+    index: held.position % write.width,
+    write: held.write,
+    repetition: held.position / write.width,
   })
 }
 

@@ -35,7 +35,8 @@ pub fn Group.new() -> Group<T> {
 
 // Adds an empty row, and returns its number.
 pub fn Group.add_row(edit self) -> Int {
-  claim @has_added(old self, result) and every at: Int { @cell(result, at) is none }
+  claim @has_one_more_row(old self, result) and @write_count() == (old self).write_count()
+  claim every at: Int { @cell(result, at) is none }
 
   @add(Row.new())
 }
@@ -57,7 +58,8 @@ pub fn Group.adopt_row(edit self, take row: Row<T>) -> Int {
 // Adds a row that holds the same cells as `row`, and returns its number.
 pub fn Group.branch(edit self, row: Int) -> Int fails MissingRow {
   claim if (old self).has(row) { succeeds } else { fails MissingRow { row } }
-  claim if fails { identical(self, old self) } else { @has_added(old self, result) }
+  claim if fails { identical(self, old self) } else { @has_one_more_row(old self, result) }
+  claim @write_count() == (old self).write_count()
   claim if succeeds {
     every at: Int { identical(@cell(result, at), (old self).cell(row, at)) }
   }
@@ -132,7 +134,7 @@ pub fn Group.fill(edit self, row: Int, offset: Int, size: Int, take value: T, wi
     }
   }
 
-  edit changed = @rows.get(row) else fail MissingRow { row }
+  edit changed = @find(row)
   last = last_cell_to_fill(offset, size, width) else return
   changed.runs.fill_in_group(edit @numbering, offset, last, value, width)
 }
@@ -174,7 +176,7 @@ pub fn Group.copy_range(
   target_last = last_cell(target, size) else return
   copies = original.runs.copies_of(source, last, target)
 
-  edit changed = @rows.get(target_row) else fail MissingRow { row: target_row }
+  edit changed = @find(target_row)
   changed.runs.paste(@numbering, copies, target, target_last)
 }
 
@@ -193,7 +195,7 @@ pub fn Group.erase(edit self, row: Int, offset: Int, size: Int) fails MissingRow
     every at in offset..offset + size { @cell(row, at) is none }
   }
 
-  edit changed = @rows.get(row) else fail MissingRow { row }
+  edit changed = @find(row)
   changed.erase(offset, size)
 }
 
@@ -314,17 +316,20 @@ pub fn Group.join(edit self, source_row: Int, target_row: Int) -> Bool fails Mis
   source = @find(source_row)
   spans = target.runs.differences(source.runs, Int.min_value(), Int.max_value())
 
-  edit changed = @rows.get(target_row) else fail MissingRow { row: target_row }
+  edit changed = @find(target_row)
   changed.runs.erase_all(spans)
 }
 
-fn Group.find(self, row: Int) -> read Row<T> fails MissingRow {
+// Returns a row, to read or to edit. No row can be edited while another is being read, so a call
+// that does both finds its target again once it has finished reading.
+fn Group.find(self, row: Int) -> edit Row<T> fails MissingRow {
   @rows.get(row) else fail MissingRow { row }
 }
 
 fn Group.add(edit self, take row: Row<T>) -> Int {
   proved require @numbering.extends(row.runs.numbering)
-  claim @has_added(old self, result) and identical(@row(result), old row)
+  claim @has_one_more_row(old self, result) and identical(@row(result), old row)
+  claim @write_count() == (old self).write_count()
 
   number = @next_row
   @next_row = number.checked_add(1) else out_of_row_numbers()
@@ -395,7 +400,8 @@ pub spec fn Group.has_one_more_row(self, before: Group<T>, row: Int) -> Bool {
     and @agrees_apart_from(before, row)
 }
 
-// Whether this is `before` with one more row, and no more writes.
+// Whether this is `before` with one more row, and no more writes. Our claims spell that out, and
+// this name is only kept because an importer's claims may use it.
 pub spec fn Group.has_added(self, before: Group<T>, row: Int) -> Bool {
   @has_one_more_row(before, row) and @write_count() == before.write_count()
 }

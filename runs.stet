@@ -4,8 +4,7 @@
 // many cells a range has. Ranges here are `first..=last`, since the end of a half-open range that
 // includes the highest cell wouldn't fit in an Int.
 //
-// A function that has a `proved require` is `internal`. If it were `pub`, each importer's release
-// would redo the proofs of its callers, and might give up on them (test/release_library.sh).
+// The top of cells.stet has the rules that keep importers' releases working.
 
 import sorted { SortedMap }
 import ./writes { Numbering, Renumbering, Write }
@@ -76,6 +75,9 @@ internal inline fn Runs.first_in(self, first: Int, last: Int) -> read Run<T>? {
 
   var entries = @by_last.iter().at_least(first)
   entry = try entries.next()
+
+  // The search has already shown that the run doesn't end before `first`. Test that anyway, since
+  // an importer's release needs it to prove the callers' guards.
   if entry.value.overlaps(first, last) { entry.value } else { none }
 }
 
@@ -90,7 +92,7 @@ pub fn Runs.fill(edit self, first: Int, last: Int, take value: T, width: Int) {
   claim every offset: Int {
     @cell(offset)
       == if first <= offset <= last {
-        some(Cell { write: number, position: offset - first })
+        some(WriteCell { write: number, position: offset - first })
       } else {
         (old self).cell(offset)
       }
@@ -285,6 +287,7 @@ pub fn Runs.copies_of(self, first: Int, last: Int, target: Int) -> List<Run<T>> 
       ahead[i].value.first <= last and run.is_copy_of(ahead[i].value, first, last, target)
     }
 
+    // As in `first_in`, an importer's release needs both halves of this test.
     if not entry.value.overlaps(first, last) { break }
     run = entry.value.clipped(first, last)
     copies.push(Run {
@@ -331,9 +334,11 @@ pub inline fn Runs.differences(self, other: Runs<T>, first: Int, last: Int) -> L
   }
 }
 
-// Neighboring cells that are all in a gap or all in one run. For a run, `start` has the number of
-// its write, and which of that write's cells comes first.
-data Stretch { start: (Int, Int)?, last: Int }
+// Neighboring cells that are all in one run, or all in a gap, which has no `start`.
+data Stretch { start: StretchStart?, last: Int }
+
+// The number of a run's write, and which of that write's cells a stretch begins with.
+data StretchStart { write: Int, position: Int }
 
 // Returns the longest stretch that starts at `first` and doesn't go beyond `last`.
 inline fn Runs.stretch_from(self, first: Int, last: Int) -> Stretch {
@@ -342,8 +347,8 @@ inline fn Runs.stretch_from(self, first: Int, last: Int) -> Stretch {
   claim every offset: Int {
     if first <= offset <= result.last {
       @cell(offset)
-        == if result.start is some((write, position)) {
-          some(Cell { write, position: position + (offset - first) })
+        == if result.start is some(start) {
+          some(WriteCell { write: start.write, position: start.position + (offset - first) })
         } else {
           none
         }
@@ -353,7 +358,7 @@ inline fn Runs.stretch_from(self, first: Int, last: Int) -> Stretch {
   run = @first_in(first, last) else return Stretch { start: none, last }
   if run.first > first { return Stretch { start: none, last: run.first - 1 } }
   Stretch {
-    start: (run.write.number, run.position + (first - run.first)),
+    start: StretchStart { write: run.write.number, position: run.position + (first - run.first) },
     last: min(run.last, last),
   }
 }
@@ -427,11 +432,12 @@ fn Runs.remove(edit self, run: Run<T>) {
 
 // The claims above describe the row a cell at a time, in these terms.
 
-// One cell of a write.
-pub spec data Cell { write: Int, position: Int }
+// One cell of a write, where `position` counts on through all of a fill's repetitions. `Row.cell`
+// turns it into the `Cell` that users' claims are about.
+pub spec data WriteCell { write: Int, position: Int }
 
 // What the cell at `offset` holds, or none if it's in a gap.
-pub spec fn Runs.cell(self, offset: Int) -> Cell? {
+pub spec fn Runs.cell(self, offset: Int) -> WriteCell? {
   opaque
 
   claim if result is some(cell) { 0 <= cell.write < @numbering.count and cell.position >= 0 }
@@ -448,8 +454,8 @@ pub spec fn Runs.cell(self, offset: Int) -> Cell? {
 pub spec fn Run.covers(self, offset: Int) -> Bool { @first <= offset <= @last }
 
 // What this run has at `offset`, or would have if it reached that far.
-pub spec fn Run.cell(self, offset: Int) -> Cell {
-  Cell { write: @write.number, position: @position + (offset - @first) }
+pub spec fn Run.cell(self, offset: Int) -> WriteCell {
+  WriteCell { write: @write.number, position: @position + (offset - @first) }
 }
 
 spec fn are_apart<T: Owned>(a: Run<T>, b: Run<T>) -> Bool {
@@ -518,7 +524,7 @@ spec fn Runs.is_renumbered_before(
   every offset: Int {
     if offset < end and source.cell(offset) is some(cell) {
       renumbering.by_old_number.get(cell.write) is some(write)
-        and @cell(offset) == some(Cell { ..cell, write: write.number })
+        and @cell(offset) == some(WriteCell { ..cell, write: write.number })
     } else {
       @cell(offset) is none
     }

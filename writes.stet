@@ -5,9 +5,9 @@
 //
 // The value is kept apart, so that a write that's renumbered can share it and take no room for it.
 // Keeping the number in each Run would do too, but makes every row about a tenth slower.
-pub data Write<T: Owned> { number: Int, storage: Frozen<T>, width: Int } where width >= 1
+pub data Write<T: Owned> { number: Int, shared_value: Frozen<T>, width: Int } where width >= 1
 
-pub fn Write.stored(self) -> read T { @storage.value }
+pub fn Write.stored(self) -> read T { @shared_value.value }
 
 // Numbers the writes of a row on its own, or of a whole group, from 0.
 pub type Numbering<T: Owned> {
@@ -24,13 +24,13 @@ pub fn Numbering.new() -> Numbering<T> {
 }
 
 // Returns a new write, which has the next number.
-pub fn Numbering.add(edit self, take storage: Frozen<T>, width: Int) -> Frozen<Write<T>> {
+pub fn Numbering.add(edit self, take shared_value: Frozen<T>, width: Int) -> Frozen<Write<T>> {
   require width >= 1
   claim identical(@writes, old @writes + [result])
   claim result.number == old @count and result.width == width
-  claim identical(result.storage, old storage)
+  claim identical(result.shared_value, old shared_value)
 
-  write = Frozen.of(Write { number: @count, storage, width })
+  write = Frozen.of(Write { number: @count, shared_value, width })
   @count = @count.checked_add(1) else out_of_write_numbers()
   @writes = proof_only(@writes + [write])
   write
@@ -82,7 +82,7 @@ internal fn Renumbering.replacement(edit self, write: Frozen<Write<T>>) -> Froze
   claim if (old @by_old_number).get(write.number) is some(known) { identical(result, known) }
 
   if @by_old_number.get(write.number) is some(known) { return known }
-  added = @numbering.add(write.storage, write.width)
+  added = @numbering.add(write.shared_value, write.width)
   @by_old_number[write.number] = added
   added
 }

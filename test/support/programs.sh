@@ -123,6 +123,13 @@ fn load(edit group: Group<F64>, value: F64) -> Bool {
   group.read(row, 0, 8) is :whole(_)
 }
 
+// The package's own claims don't use this term, but an importer's may.
+fn add_empty_row(edit group: Group<F64>) -> Int {
+  claim group.has_added(old group, result)
+
+  group.add_row()
+}
+
 // An importer may match every case of RangeError, so a new case would break it.
 fn is_about_size(error: RangeError) -> Bool {
   match error {
@@ -136,6 +143,7 @@ pub fn all_is_well() -> Bool {
   (store_and_move(edit row, 1.5)
     and not read_few_cells(row, 0, cells.max_pieces)
     and read_one_value(row, 3, 8)
+    and add_empty_row(edit group) == 0
     and spill(edit group, 1.5)
     and load(edit group, 2.5)
     and not is_about_size(:bad_width(0))) catch _ { false }
