@@ -1,18 +1,6 @@
-const lowest = Int.min_value()
-const highest = Int.max_value()
+import ./tests/helpers { Ticket, highest, lowest, shown_piece, shown_reading }
 
-// Describes a read, as in "a[0..2] gap(2) b[0..4]".
-fn shown(row: Row<Text>, offset: Int, size: Int) -> Text {
-  match row.read(offset, size) {
-    :whole(value) => "whole {value}"
-    :pieces(pieces) => pieces.map(shown_piece).join(" ")
-  }
-}
-
-fn shown_piece(piece: Piece<Text>) -> Text {
-  fragment = piece.fragment else return "gap({piece.size})"
-  "{fragment.value}[{fragment.start}..{fragment.start + piece.size}]"
-}
+fn shown(row: Row<Text>, offset: Int, size: Int) -> Text { shown_reading(row.read(offset, size)) }
 
 // A row whose cells 0 to 7 hold the value "a".
 fn row_with_a() -> Row<Text> {
@@ -271,8 +259,6 @@ test "an error says what was wrong" {
   expect "{RangeError.too_many_pieces(0, 1 << 30)}"
     == "1073741824 cells from offset 0 have more than 4194304 pieces"
 }
-
-unique type Ticket { seat: Int }
 
 test "a value needn't be copyable" {
   var row = Row<Ticket>.new()

@@ -1,16 +1,11 @@
 // Puts a million values through each operation, checks the results, and prints how long each took.
 import random
 import ../cells { Row }
+import ./support/measure { timed }
 
 const count = 1_000_000
 const width = 8
 const span = count * width
-
-fn timed<E>(label: Str, work: fn() fails E) fails E {
-  start = Clock.monotonic()
-  work()
-  Console.print("{label}: {(Clock.monotonic() - start).ms()} ms")
-}
 
 fn check_pieces(row: Row<Int>, offset: Int, size: Int, expected: Int) {
   :pieces(pieces) = row.read(offset, size) else panic("a long range was read as one value")

@@ -1,27 +1,15 @@
 // Branches and drops millions of rows, and then hands over, copies, compares and joins rows of a
 // million values. It checks the results, and prints how long each took.
-import runtime
-import tasks
 import ../cells { Group, Row }
+import ./support/measure { resident_bytes, timed }
 
 const count = 1_000_000
 const width = 8
 const span = count * width
 
-fn timed<E>(label: Str, work: fn() fails E) fails E {
-  start = Clock.monotonic()
-  work()
-  Console.print("{label}: {(Clock.monotonic() - start).ms()} ms")
-}
-
 fn check_differences(group: Group<Int>, first_row: Int, second_row: Int, expected: Int) {
   found = group.compare(first_row, second_row, 0, span).size
   if found != expected { panic("found {found} ranges, and not {expected}") }
-}
-
-fn resident_bytes() -> Int {
-  _ = tasks.sleep(50ms)  // The runtime only samples this now and then.
-  runtime.read(:resident) else panic("a built program knows its memory")
 }
 
 // Replaces a row with a branch of it again and again, and keeps one row that's older than them all.

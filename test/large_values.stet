@@ -1,18 +1,12 @@
 // Loads 1 GiB as pages, and checks that handing them over doesn't take room for them again.
-import runtime
-import tasks
 import ../cells { Group, Row }
+import ./support/measure { resident_bytes }
 
 const page_count = 262_144
 const page_size = 4096
 const most_growth = 100_000_000
 
 type Page = [u8; page_size]
-
-fn resident_bytes() -> Int {
-  _ = tasks.sleep(50ms)  // The runtime only samples this now and then.
-  runtime.read(:resident) else panic("a built program knows its memory")
-}
 
 fn loaded_row() -> Row<Page> {
   var row = Row<Page>.new()

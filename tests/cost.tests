@@ -1,8 +1,6 @@
-// Checks what a call's cost depends on, by counting the steps that the test runner sees it take.
-// Unlike a time, that count is the same in every run.
-import runtime
-import sim
+// Checks what a call's cost depends on, by counting its steps and the bytes that it allocates.
 import ../cells { Group, Row }
+import ./helpers { Cost, cost_of }
 
 type Call =
   | write
@@ -39,21 +37,15 @@ fn sample_row(unit: Int) -> Row<Int> {
   row
 }
 
-fn steps_so_far() -> Int {
-  runtime.read(:test_steps) else panic("tests count their steps")
-}
-
-fn steps_of(call: Call, take row: Row<Int>, unit: Int) -> Int {
-  start = steps_so_far()
-  make(call, edit row, unit)
-  steps_so_far() - start
+fn cost_in_row(call: Call, take row: Row<Int>, unit: Int) -> Cost {
+  cost_of(() => make(call, edit row, unit) catch _ { panic("the call was refused") })
 }
 
 test "a call takes as many steps for a huge range as for a small one" {
   call = each(Call.all)
   unit = each(1 << 10, 1 << 58)
-  small = steps_of(call, sample_row(1), 1)
-  expect small > 0 and steps_of(call, sample_row(unit), unit) == small
+  small = cost_in_row(call, sample_row(1), 1).steps
+  expect small > 0 and cost_in_row(call, sample_row(unit), unit).steps == small
 }
 
 test "a call doesn't visit the values outside its ranges" {
@@ -66,7 +58,7 @@ test "a call doesn't visit the values outside its ranges" {
   }
 
   // Visiting a value takes at least a step.
-  expect steps_of(call, crowded, 1) < on_each_side
+  expect cost_in_row(call, crowded, 1).steps < on_each_side
 }
 
 // A row like the sample, but with a separate value in each cell.
@@ -78,19 +70,11 @@ fn fragmented_row(unit: Int) -> Row<Int> {
 
 test "a call's steps grow in proportion to the fragments that it touches" {
   call = each(Call.all)
-  few = steps_of(call, fragmented_row(250), 250)
-  many = steps_of(call, fragmented_row(2000), 2000)
+  few = cost_in_row(call, fragmented_row(250), 250).steps
+  many = cost_in_row(call, fragmented_row(2000), 2000).steps
 
   // That's 8 times the fragments, in a map that takes longer to search. Their square would be 64.
   expect many <= 16 * few
-}
-
-data Cost { steps: Int, bytes: Int }
-
-fn cost_of(work: fn()) -> Cost {
-  start = steps_so_far()
-  bytes = sim.bytes_allocated(work)
-  Cost { steps: steps_so_far() - start, bytes }
 }
 
 test "a refused read costs about what a read at the limit does, however large its range is" {

@@ -11,14 +11,10 @@ type Value = Frozen<List<u8>>
 
 fn new_value() -> Value { Frozen.of(List.filled(value_size, u8(0))) }
 
-// Whether the row, or anything else besides this handle, holds the value. That leaves the handle
-// with a value of its own, so ask only once.
-fn is_held(edit value: Value, row: Row<Value>) -> Bool {
-  allocated = sim.bytes_allocated(() => value.edit_value(bytes => { bytes[0] += 1 }))
-
-  // The row mustn't be freed before this.
-  _ = row.read(0, 1) catch _ { panic("cell 0 can be read") }
-  allocated >= value_size
+// Whether anything besides this handle holds the value. That leaves the handle with a value of its
+// own, so ask only once. `_holder` is the row or the group, which can't be freed while it's lent.
+fn is_held<Holder>(edit value: Value, _holder: Holder) -> Bool {
+  sim.bytes_allocated(() => value.edit_value(bytes => { bytes[0] += 1 })) >= value_size
 }
 
 type Change = erase | write | fill | copy_gap | copy_value
@@ -95,13 +91,6 @@ test "a row holds exactly the values that its cells do" (steps: List<Step>) {
   for id in 0..values.size { expect is_held(edit values[id], row) == owners.has(id) }
 }
 
-// Like `is_held`, for a group.
-fn is_held_by_group(edit value: Value, group: Group<Value>) -> Bool {
-  allocated = sim.bytes_allocated(() => value.edit_value(bytes => { bytes[0] += 1 }))
-  expect group.read(-1, 0, 1) fails _  // The group mustn't be freed before this.
-  allocated >= value_size
-}
-
 type Loss = drop_row | erase | write | copy_gap | join
 
 // Takes all of a row's cells from 0 to 7. Row 0 has to be empty.
@@ -128,7 +117,7 @@ test "a group frees a value once no row holds any of its cells" {
     if row != kept { lose_cells(edit group, loss, row) }
   }
 
-  expect is_held_by_group(edit value, group) == (kept != 0)
+  expect is_held(edit value, group) == (kept != 0)
 }
 
 test "a value that's handed over is freed once neither the group nor a copy of its row holds it" {
@@ -142,7 +131,7 @@ test "a value that's handed over is freed once neither the group nor a copy of i
 
   if is_lost_by_group { lose_cells(edit group, loss, 1) }
   if is_lost_by_copy { kept.erase(0, 8) }
-  expect is_held_by_group(edit value, group) == not (is_lost_by_group and is_lost_by_copy)
+  expect is_held(edit value, group) == not (is_lost_by_group and is_lost_by_copy)
   expect kept.read(0, 1) succeeds  // The row mustn't be freed before this.
 }
 
@@ -152,5 +141,5 @@ test "a call on a group that stores nothing doesn't keep its value" {
   group.fill(row, 0, 0, value)
   expect group.write(row, 0, 0, value) fails :bad_width(0)
   expect group.write(7, 0, 8, value) fails cells.MissingRow { row: 7 }
-  expect not is_held_by_group(edit value, group)
+  expect not is_held(edit value, group)
 }

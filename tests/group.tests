@@ -1,20 +1,9 @@
 // Examples of the calls on a group of rows.
-import ../cells { Group, MissingRow, Origin, Piece, Row }
+import ../cells { Group, MissingRow, Origin, Row }
+import ./helpers { Ticket, highest, lowest, shown_piece, shown_reading }
 
-const lowest = Int.min_value()
-const highest = Int.max_value()
-
-// Describes a read, as in "a[0..2] gap(2) b[0..4]".
 fn shown(group: Group<Text>, row: Int, offset: Int, size: Int) -> Text {
-  match group.read(row, offset, size) {
-    :whole(value) => "whole {value}"
-    :pieces(pieces) => pieces.map(shown_piece).join(" ")
-  }
-}
-
-fn shown_piece(piece: Piece<Text>) -> Text {
-  fragment = piece.fragment else return "gap({piece.size})"
-  "{fragment.value}[{fragment.start}..{fragment.start + piece.size}]"
+  shown_reading(group.read(row, offset, size))
 }
 
 fn origin_at(group: Group<Text>, row: Int, offset: Int) -> Origin {
@@ -312,8 +301,6 @@ test "a copy of a group is independent of it" {
   expect shown(group, 1, 0, 8) == "whole p" and shown(group, 2, 0, 8) == "gap(8)"
   expect shown(other, 1, 0, 8) == "a[0..4] p[4..8]" and shown(other, 2, 0, 8) == "whole p"
 }
-
-unique type Ticket { seat: Int }
 
 test "a row can be branched even if its values can't be copied" {
   var group = Group<Ticket>.new()

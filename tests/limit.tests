@@ -1,7 +1,6 @@
 // Checks the limit on how many pieces a read lists.
 import ../cells { Piece, Row }
-
-const highest = Int.max_value()
+import ./helpers { highest }
 
 // A row with "zero" in each of `size` cells from offset 0.
 fn zeroed(size: Int) -> Row<Text> {
@@ -16,8 +15,8 @@ fn listed(row: Row<Text>, offset: Int, size: Int) -> List<Piece<Text>> {
   pieces
 }
 
-// Describes a piece, as in "zero at 0" or "gap(2) at 1".
-fn shown(piece: Piece<Text>) -> Text {
+// Describes a piece and where it is, as in "zero at 0" or "gap(2) at 1".
+fn with_offset(piece: Piece<Text>) -> Text {
   if piece.fragment is none { return "gap({piece.size}) at {piece.offset}" }
   "{piece.whole() else "part"} at {piece.offset}"
 }
@@ -29,7 +28,7 @@ test "a read of a whole zeroed heap is refused, and the heap can still be used" 
   expect row.read(5, 1) is :whole(value) and value == "zero"
 
   first = try row.first_piece(0, size)
-  expect shown(first) == "zero at 0" and first.size == 1
+  expect with_offset(first) == "zero at 0" and first.size == 1
 }
 
 test "a read lists 4,194,304 pieces, and refuses one more" {
@@ -42,7 +41,7 @@ test "a read lists 4,194,304 pieces, and refuses one more" {
 test "a gap counts as a piece" {
   row = zeroed(1 << 30)
   pieces = listed(row, -1, 4_194_304)
-  expect pieces.size == 4_194_304 and shown(pieces[0]) == "gap(1) at -1"
+  expect pieces.size == 4_194_304 and with_offset(pieces[0]) == "gap(1) at -1"
   expect row.read(-1, 4_194_305) fails :too_many_pieces(-1, 4_194_305)
 }
 
@@ -58,7 +57,7 @@ test "a huge range with few pieces can be read" {
   width = 1 << 62
   row.write(0, width, "big")
   expect row.read(0, width) is :whole(value) and value == "big"
-  expect listed(row, -1, highest).map(shown)
+  expect listed(row, -1, highest).map(with_offset)
     == ["gap(1) at -1", "big at 0", "gap({width - 2}) at {width}"]
 }
 
@@ -75,7 +74,7 @@ test "a range that's too long to read can be copied and erased" {
   var row = zeroed(size)
   row.copy_range(source: 0, target, size)
   row.erase(1, 1_073_741_822)
-  expect listed(row, 0, size).map(shown)
+  expect listed(row, 0, size).map(with_offset)
     == ["zero at 0", "gap(1073741822) at 1", "zero at 1073741823"]
   expect row.read(target, size) fails :too_many_pieces(target, size)
 }

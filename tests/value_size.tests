@@ -1,8 +1,7 @@
 // Checks that a value takes room once, when it's stored, and that no later call depends on its
 // size.
-import runtime
-import sim
 import ../cells { Group, Row }
+import ./helpers { Cost, cost_of }
 
 type Offset = Int where 0 <= it < 12
 type Count = Int where 1 <= it <= 6
@@ -54,22 +53,12 @@ fn Memory.apply<T: Owned + Copy>(edit self, step: Step, value: T) {
   }
 }
 
-data Cost { steps: Int, bytes: Int }
-
-fn steps_so_far() -> Int {
-  runtime.read(:test_steps) else panic("tests count their steps")
-}
-
 // Returns what each step costs, starting with a value in the row and one in the group's row 0.
 fn costs_of<T: Owned + Copy>(steps: [Step], value: T) -> List<Cost> {
   var memory = Memory<T> { row: Row.new(), group: Group.new(), earlier: [] }
   memory.row.write(0, 8, value)
   memory.group.write(memory.group.add_row(), 0, 8, value)
-  steps.map(step => {
-    start = steps_so_far()
-    bytes = sim.bytes_allocated(() => memory.apply(step, value) catch cells.MissingRow(_) {})
-    Cost { steps: steps_so_far() - start, bytes }
-  })
+  steps.map(step => cost_of(() => memory.apply(step, value) catch cells.MissingRow(_) {}))
 }
 
 const small_size = 256
