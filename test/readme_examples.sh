@@ -2,26 +2,26 @@
 # Runs README.md's examples as they're shown, in a project that adds the package as it says to.
 . test/support/importer.sh
 
-# Prints one of README.md's blocks of code, given its language and its number among those.
+# Prints the first block of code after one of README.md's headings, given that and its language.
 readme_block() {
-  awk -v fence="\`\`\`$1" -v wanted="$2" \
-    'inside && /^```/ { exit } inside; $0 == fence && ++seen == wanted { inside = 1 }' \
+  awk -v heading="$1" -v fence="\`\`\`$2" \
+    'inside && /^```/ { exit } inside
+     $0 == heading { found = 1 } found && $0 == fence { inside = 1 }' \
     "$package/README.md"
 }
 
 new_importer app tool empty
 
-readme_block stet 1 > src/main.stet
-expect_command_prints "$(readme_block text 1)"
-
-readme_block stet 3 > src/main.stet
-expect_command_prints "$(readme_block text 2)"
+for heading in '# cells' '## Groups of rows'; do
+  readme_block "$heading" stet > src/main.stet
+  expect_command_prints "$(readme_block "$heading" text)"
+done
 
 # This one handles a refused read as README.md says to.
 cat > src/main.stet <<END
 import local/cells { Row }
 
-$(readme_block stet 2)
+$(readme_block '### Errors' stet)
 
 fn main() {
   var memory = Row<Text>.new()
