@@ -145,12 +145,12 @@ These figures are for Ints, in an optimized build on x86-64 Linux. A development
 | Work | Time | Memory |
 |-|-|-|
 | Storing a million values | 1 µs to write or read one at random | 90 MB |
-| Branching or copying that row | Under 1 s | 43 MB |
+| Branching or copying that row | Under 0.1 s | 43 MB |
 | Handing it over, however large its values are | 0.25 s | 120 MB |
 | A copy, a comparison or a join of two such rows | 1 s or less | Grows with the fragments |
-| Reading a fill at the limit, or being refused | 0.1 s | 256 MiB, at 64 bytes a piece |
+| Reading a fill at the limit, or a refused read of any size | 0.1 s | 256 MiB, at 64 bytes a piece |
 
-Running out of memory stops the program, and no call is refused to prevent it. Watch for two cases:
+Running out of memory stops the program, and no change is refused to prevent it. Leave room for a read at the limit, and watch for two cases:
 - **A branch or a copied row may store all of its fragments again,** even if you never change it, and shares only the values. A million values with 100 untouched branches take 4.4 GB. `copy group` does the same for each row.
 - **A copy stores a fragment for each one in its source,** so a pattern that you spread by copying takes memory for each repetition. Use `fill` where you can.
 
