@@ -77,8 +77,8 @@ pub fn all_is_well() -> Bool { is_blank(Row.new(), Group.new(), 0, 8) catch _ { 
 END
 }
 
-# Prints a module whose `all_is_well` rests claims of its own on the package's, for a type that those
-# aren't proved for here.
+# Prints a module whose `all_is_well` rests claims of its own on the package's, for a type that
+# those aren't proved for here.
 own_claims() {
   cat <<'END'
 import local/cells { Group, RangeError, Row }
